@@ -2,3 +2,7 @@
 // supplier's catalog.
 
 pub module
+
+part pads, parts
+
+must only panic explicitly

@@ -1,0 +1,69 @@
+// The parts that a supplier sells, and the rules for where each can be used.
+
+part of probe_catalog
+
+// `other` is any style that this package doesn't know, such as a cup for posts. It's never chosen.
+pub type TipStyle = spear | chisel | blade | crown | serrated | dome | flat | other
+
+pub type PartNumber = Text where not it.is_empty()
+pub type Clearance = Mm where 0 <= it <= 100_000
+
+// A probe goes into any receptacle of its own `series`.
+pub data Probe {
+  number: PartNumber,
+  series: Text,
+  tip: TipStyle,
+  tip_diameter: Diameter,
+  barrel_diameter: Diameter,
+  stock: Size,
+}
+
+// `diameter` is the widest of the receptacle and its hole, and `clearance` is the ring around that
+// which drilling needs.
+pub data Receptacle {
+  number: PartNumber,
+  series: Text,
+  diameter: Diameter,
+  clearance: Clearance,
+  stock: Size,
+}
+
+// The tip styles that suit a finish, best first. Solder and coatings have to be pierced, while thin
+// plating mustn't be.
+pub table suitable_tips(finish: Finish) -> List<TipStyle> {
+  :hasl                               => [:crown, :serrated, :chisel]
+  :lead_free_hasl                     => [:chisel, :blade, :crown]
+  :osp or :bare_copper                => [:blade, :spear, :chisel]
+  :immersion_tin or :immersion_silver => [:crown, :serrated, :dome]
+  :enig or :hard_gold                 => [:dome, :flat]
+}
+
+// A gold pad is never pierced, and a coated one never gets a tip that would only rest on it.
+claim every tip in suitable_tips(:enig) + suitable_tips(:hard_gold) { tip is :dome | :flat }
+claim every tip in suitable_tips(:osp) { tip is not :dome | :flat }
+
+// The diameter of the circle that a receptacle needs to itself. It's the least pitch that it fits.
+pub fn Receptacle.footprint(self) -> Mm uses nothing {
+  claim result.units == @diameter.units + 2 * @clearance.units
+
+  @diameter + @clearance * 2
+}
+
+// All that a catalog listed at one time.
+pub type Inventory { pub readonly probes: List<Probe>, pub readonly receptacles: List<Receptacle> }
+  // A part number means one part, so its stock can't be counted twice.
+  claim every a in @probes {
+    every b in @probes { a.number != b.number or a == b }
+  }
+  claim every a in @receptacles {
+    every b in @receptacles { a.number != b.number or a == b }
+  }
+
+// If a number is listed twice, as it can be when a catalog changes between pages, the later listing
+// is kept.
+pub fn Inventory.new(probes: [Probe], receptacles: [Receptacle]) -> Inventory uses nothing {
+  Inventory {
+    probes: Map.of(probes, probe => (probe.number, probe)).values(),
+    receptacles: Map.of(receptacles, receptacle => (receptacle.number, receptacle)).values(),
+  }
+}

@@ -1,0 +1,29 @@
+test "a footprint has the clearance on both sides" {
+  receptacle = Receptacle { number: "R", series: "100", diameter: 1.75, clearance: 0.25, stock: 1 }
+  expect receptacle.footprint() == 2.25
+}
+
+test "every finish has a tip, and none takes an unknown style" {
+  tips = suitable_tips(each(Finish.all))
+  expect not tips.is_empty() and not tips.has(:other)
+}
+
+test "a part that's listed twice is kept once, as it was listed last" {
+  probe = Probe {
+    number: "P",
+    series: "S",
+    tip: :dome,
+    tip_diameter: 1,
+    barrel_diameter: 1,
+    stock: 9,
+  }
+
+  receptacle = Receptacle { number: "R", series: "S", diameter: 2, clearance: 0, stock: 9 }
+  inventory = Inventory(
+    [probe, Probe { ..probe, number: "Q" }, Probe { ..probe, stock: 4 }],
+    [receptacle, Receptacle { ..receptacle, stock: 3 }],
+  )
+
+  expect inventory.probes == [Probe { ..probe, stock: 4 }, Probe { ..probe, number: "Q" }]
+  expect inventory.receptacles == [Receptacle { ..receptacle, stock: 3 }]
+}
