@@ -3,6 +3,6 @@
 
 pub module
 
-part pads, parts
+part pads, parts, choosing
 
 must only panic explicitly

@@ -1,0 +1,170 @@
+// Chooses the parts for one pad.
+
+part of probe_catalog
+
+pub data Parts { probe: Probe, receptacle: Receptacle }
+
+// Why a pad can't be served. It's the first of these that applies.
+pub type Reason =
+  // The catalog has no tip for the pad's finish.
+  | no_suitable_tip
+  // No suitable tip is narrower than the pad. This holds the narrowest one's diameter.
+  | pad_too_small(Mm)
+  // The catalog has no receptacle for any probe that would do.
+  | no_receptacle
+  // Every receptacle that would do needs more than the pitch to this neighbor.
+  | too_close(Neighbor)
+  // Parts that would do are listed, but they're sold out or went to other pads.
+  | out_of_stock
+
+// How many of each part to order, by part number.
+pub data Bill { probes: Map<Text, Int> = Map(), receptacles: Map<Text, Int> = Map() }
+
+spec fn suits(probe: Probe, pad: Pad) -> Bool { suitable_tips(pad.finish).has(probe.tip) }
+
+spec fn fits_pad(probe: Probe, pad: Pad) -> Bool {
+  suits(probe, pad) and probe.tip_diameter < pad.diameter
+}
+
+spec fn fits_pitch(receptacle: Receptacle, neighbor: Neighbor?) -> Bool {
+  match neighbor {
+    some(nearest) =>
+      receptacle.diameter.units + 2 * receptacle.clearance.units <= nearest.pitch.units
+    none => true
+  }
+}
+
+spec fn would_do(probe: Probe, receptacle: Receptacle, pad: Pad, neighbor: Neighbor?) -> Bool {
+  fits_pad(probe, pad) and receptacle.series == probe.series and fits_pitch(receptacle, neighbor)
+}
+
+spec fn are_left(probe: Probe, receptacle: Receptacle, bill: Bill) -> Bool {
+  (bill.probes.get(probe.number) else 0) < probe.stock
+    and (bill.receptacles.get(receptacle.number) else 0) < receptacle.stock
+}
+
+// Whether any listed parts would do for the pad, whatever their stock.
+spec fn lists_parts(inventory: Inventory, pad: Pad, neighbor: Neighbor?) -> Bool {
+  any probe in inventory.probes {
+    any receptacle in inventory.receptacles { would_do(probe, receptacle, pad, neighbor) }
+  }
+}
+
+spec fn has_none_left(inventory: Inventory, pad: Pad, neighbor: Neighbor?, bill: Bill) -> Bool {
+  every probe in inventory.probes {
+    every receptacle in inventory.receptacles {
+      not (would_do(probe, receptacle, pad, neighbor) and are_left(probe, receptacle, bill))
+    }
+  }
+}
+
+// Whether the reason is true, and no earlier one is. That none are left is claimed separately.
+spec fn applies(reason: Reason, inventory: Inventory, pad: Pad, neighbor: Neighbor?) -> Bool {
+  probes = inventory.probes
+  match reason {
+    :no_suitable_tip => every probe in probes { not suits(probe, pad) }
+    :pad_too_small(narrowest) => narrowest >= pad.diameter
+      and any probe in probes { suits(probe, pad) and probe.tip_diameter == narrowest }
+      and every probe in probes { not suits(probe, pad) or probe.tip_diameter >= narrowest }
+    :no_receptacle =>
+      probes.any(probe => fits_pad(probe, pad)) and not lists_parts(inventory, pad, none)
+    :too_close(nearest) => neighbor == nearest
+      and lists_parts(inventory, pad, none)
+      and not lists_parts(inventory, pad, neighbor)
+    :out_of_stock => lists_parts(inventory, pad, neighbor)
+  }
+}
+
+// Returns the best parts for a pad, of those that `bill` hasn't used up.
+fn choose(inventory: Inventory, pad: Pad, neighbor: Neighbor?, bill: Bill) -> Parts fails Reason {
+  claim if succeeds {
+    inventory.probes.has(result.probe)
+      and inventory.receptacles.has(result.receptacle)
+      and would_do(result.probe, result.receptacle, pad, neighbor)
+      and are_left(result.probe, result.receptacle, bill)
+  }
+
+  claim if fails Reason(reason) { applies(reason, inventory, pad, neighbor) }
+  claim if fails { has_none_left(inventory, pad, neighbor, bill) }
+
+  tips = suitable_tips(pad.finish)
+  suitable = inventory.probes.filter(probe => tips.has(probe.tip))
+  narrowest = suitable.min_by(probe => probe.tip_diameter) else fail :no_suitable_tip
+  if narrowest.tip_diameter >= pad.diameter { fail :pad_too_small(narrowest.tip_diameter) }
+
+  probes = suitable.filter(probe => probe.tip_diameter < pad.diameter)
+  series = Set.of(probes.map(probe => probe.series))
+  holders = inventory.receptacles.filter(receptacle => series.has(receptacle.series))
+  if holders.is_empty() { fail :no_receptacle }
+  prove every holder in holders {
+    any probe in probes { probe.series == holder.series }
+  }
+
+  prove every holder in holders {
+    any probe in inventory.probes { would_do(probe, holder, pad, none) }
+  }
+
+  prove inventory.receptacles.has(holders[0])
+  prove lists_parts(inventory, pad, none)
+
+  fitting = holders.filter(receptacle => has_room(receptacle, neighbor))
+  if neighbor is some(nearest) and fitting.is_empty() { fail :too_close(nearest) }
+  prove holders.has(fitting[0]) and fits_pitch(fitting[0], neighbor)
+  prove inventory.receptacles.has(fitting[0])
+  prove any probe in inventory.probes { would_do(probe, fitting[0], pad, neighbor) }
+  prove lists_parts(inventory, pad, neighbor)
+
+  best_in_stock(probes, fitting, tips, bill) else fail :out_of_stock
+}
+
+fn has_room(receptacle: Receptacle, neighbor: Neighbor?) -> Bool {
+  nearest = neighbor else return true
+  receptacle.footprint() <= nearest.pitch
+}
+
+// Returns the best probe that's left, in the slimmest receptacle that's left for it.
+fn best_in_stock(
+  probes: [Probe],
+  receptacles: [Receptacle],
+  tips: [TipStyle],
+  bill: Bill,
+) -> Parts? {
+  claim if result is some(parts) {
+    probes.has(parts.probe)
+      and receptacles.has(parts.receptacle)
+      and parts.probe.series == parts.receptacle.series
+      and are_left(parts.probe, parts.receptacle, bill)
+  }
+
+  claim if result is none {
+    every probe in probes {
+      every receptacle in receptacles {
+        probe.series != receptacle.series or not are_left(probe, receptacle, bill)
+      }
+    }
+  }
+
+  holders = receptacles.filter(
+    receptacle => has_left(bill.receptacles, receptacle.number, receptacle.stock)
+  )
+  series = Set.of(holders.map(receptacle => receptacle.series))
+  available = probes.filter(
+    probe => series.has(probe.series) and has_left(bill.probes, probe.number, probe.stock)
+  )
+  probe = try available.min_by(each => rank(each, tips))
+
+  matching = holders.filter(receptacle => receptacle.series == probe.series)
+  receptacle = try matching.min_by(each => (each.footprint(), each.number[..]))
+  Parts { probe, receptacle }
+}
+
+fn has_left(ordered: Map<Text, Int>, number: Str, stock: Size) -> Bool {
+  (ordered.get(number) else 0) < stock
+}
+
+// The widest barrel comes first, since it lasts longest, and then the best style and the widest
+// tip.
+fn rank(probe: Probe, tips: [TipStyle]) -> (Mm, Int, Mm, Str) {
+  style = tips.find(probe.tip) else panic("only probes with a suitable tip are ranked")
+  (-probe.barrel_diameter, style, -probe.tip_diameter, probe.number)
+}

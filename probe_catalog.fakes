@@ -1,0 +1,41 @@
+// What the tests of this package's users need. Nothing here is in a build.
+
+// A small range of made-up parts, with `stock` of each. Its series are named for their pitch in
+// mils, and each has a tip for every finish.
+//
+//     series   least pitch   tip diameter   part numbers
+//     100      2.54 mm       0.9 mm         P100-dome, P100-crown, P100-blade, R100
+//     75       1.905 mm      0.6 mm         P75-dome, …, R75
+//     50       1.27 mm       0.4 mm         P50-dome, …, R50
+pub fn sample_inventory(stock: Size = 10_000) -> Inventory {
+  var probes = List<Probe>(), receptacles = List<Receptacle>()
+  for size in SampleSize.all {
+    for tip in [TipStyle.dome, TipStyle.crown, TipStyle.blade] {
+      probes.push(Probe {
+        number: "P{size.series}-{tip.name}",
+        series: size.series,
+        tip,
+        tip_diameter: size.tip,
+        barrel_diameter: size.barrel,
+        stock,
+      })
+    }
+
+    receptacles.push(Receptacle {
+      number: "R{size.series}",
+      series: size.series,
+      diameter: size.hole,
+      clearance: size.clearance,
+      stock,
+    })
+  }
+
+  Inventory(probes, receptacles)
+}
+
+table SampleSize | series: Str | tip: Diameter | barrel: Diameter | hole: Diameter
+    | clearance: Clearance {
+  wide   | "100" | 0.9 | 1.37 | 1.74  | 0.4
+  medium | "75"  | 0.6 | 1.02 | 1.355 | 0.275
+  fine   | "50"  | 0.4 | 0.78 | 0.97  | 0.15
+}
