@@ -3,6 +3,6 @@
 
 pub module
 
-part pads, parts, choosing
+part pads, parts, choosing, planning
 
 must only panic explicitly

@@ -1,0 +1,150 @@
+// Plans a whole fixture, by sharing the stock out among its pads.
+
+part of probe_catalog
+
+// In these two, `index` is the pad's place in the list that was planned.
+pub data Choice { index: Size, pad: Pad, probe: Probe, receptacle: Receptacle }
+pub data Unserved { index: Size, pad: Pad, reason: Reason }
+
+// Both lists are in the order of the pads.
+pub data Plan { chosen: List<Choice> = [], unserved: List<Unserved> = [], bill: Bill = Bill {} }
+
+// Whether the circles around two receptacles' clearances share any area. Both sides are doubled, so
+// that no diameter has to be halved.
+spec fn overlap(a: Choice, b: Choice) -> Bool {
+  diameters = a.receptacle.diameter.units + b.receptacle.diameter.units
+  clearances = a.receptacle.clearance.units + b.receptacle.clearance.units
+  4 * squared_pitch(a.pad, b.pad) < square(diameters + 2 * clearances)
+}
+
+spec fn is_sound(choice: Choice, inventory: Inventory, pads: [Pad]) -> Bool {
+  choice.index < pads.size
+    and choice.pad == pads[choice.index]
+    and inventory.probes.has(choice.probe)
+    and inventory.receptacles.has(choice.receptacle)
+    and would_do(choice.probe, choice.receptacle, choice.pad, nearest_neighbor(pads, choice.index))
+}
+
+spec fn is_justified(refusal: Unserved, inventory: Inventory, pads: [Pad], bill: Bill) -> Bool {
+  refusal.index < pads.size
+    and refusal.pad == pads[refusal.index]
+    and applies(refusal.reason, inventory, refusal.pad, nearest_neighbor(pads, refusal.index))
+    and has_none_left(inventory, refusal.pad, nearest_neighbor(pads, refusal.index), bill)
+}
+
+spec fn answers_for(plan: Plan, index: Int) -> Int {
+  plan.chosen.count(choice => choice.index == index)
+    + plan.unserved.count(refusal => refusal.index == index)
+}
+
+spec fn bill_is_exact(plan: Plan) -> Bool {
+  every number: Text {
+    (plan.bill.probes.get(number) else 0)
+        == plan.chosen.count(choice => choice.probe.number == number)
+      and (plan.bill.receptacles.get(number) else 0)
+        == plan.chosen.count(choice => choice.receptacle.number == number)
+  }
+}
+
+spec fn is_in_stock(bill: Bill, inventory: Inventory) -> Bool {
+  every probe in inventory.probes { (bill.probes.get(probe.number) else 0) <= probe.stock }
+    and every receptacle in inventory.receptacles {
+      (bill.receptacles.get(receptacle.number) else 0) <= receptacle.stock
+    }
+}
+
+// Chooses parts for the pads on one side of a board. It makes no queries, and reserves nothing.
+pub fn Inventory.plan(self, pads: [Pad]) -> Plan uses nothing {
+  claim every a in result.chosen {
+    every b in result.chosen { a.index == b.index or not overlap(a, b) }
+  }
+
+  claim every choice in result.chosen { choice.probe.tip_diameter < choice.pad.diameter }
+  claim every choice in result.chosen { is_sound(choice, self, pads) }
+  claim every refusal in result.unserved { is_justified(refusal, self, pads, result.bill) }
+  claim every index in 0..pads.size { answers_for(result, index) == 1 }
+  claim bill_is_exact(result)
+  claim is_in_stock(result.bill, self)
+
+  neighbors = List.filled_by(pads.size, index => nearest_neighbor(pads, index))
+  order = @serving_order(pads, neighbors)
+
+  var plan = Plan {}
+  for done, index in order {
+    invariant every choice in plan.chosen { is_sound(choice, self, pads) }
+    invariant every refusal in plan.unserved { is_justified(refusal, self, pads, plan.bill) }
+    invariant every at in 0..pads.size {
+      answers_for(plan, at) == order[..done].count(each => each == at)
+    }
+
+    invariant bill_is_exact(plan) and is_in_stock(plan.bill, self)
+
+    @serve(edit plan, pads, index, neighbors[index])
+  }
+
+  plan.chosen.sort_by(choice => choice.index)
+  plan.unserved.sort_by(refusal => refusal.index)
+  prove every a in plan.chosen {
+    every b in plan.chosen { a.index == b.index or not overlap(a, b) }
+  } by {
+    sound_choices_are_apart(a, b, self, pads)
+  }
+
+  plan
+}
+
+// Adds one pad's parts or its reason to the plan.
+fn Inventory.serve(self, edit plan: Plan, pads: [Pad], index: Size, neighbor: Neighbor?) {
+  require index < pads.size
+
+  pad = pads[index]
+  Parts { probe, receptacle } = choose(self, pad, neighbor, plan.bill) catch reason {
+    plan.unserved.push(Unserved { index, pad, reason })
+    return
+  }
+
+  plan.bill.probes.increment(probe.number)
+  plan.bill.receptacles.increment(receptacle.number)
+  plan.chosen.push(Choice { index, pad, probe, receptacle })
+}
+
+// Pads with the fewest options go first, so that others don't use up the only parts that fit them.
+fn Inventory.serving_order(self, pads: [Pad], neighbors: [Neighbor?]) -> List<Int> {
+  require neighbors.size == pads.size
+
+  claim every index in result { 0 <= index < pads.size }
+  claim every index in 0..pads.size { result.count(each => each == index) == 1 }
+
+  options = List.filled_by(pads.size, index => @option_count(pads[index], neighbors[index]))
+  List.filled_by(pads.size, index => index).sorted_by(index => options[index])
+}
+
+// How many probes could serve the pad, if no other pad took any.
+fn Inventory.option_count(self, pad: Pad, neighbor: Neighbor?) -> Int {
+  tips = suitable_tips(pad.finish)
+  holders =
+    @receptacles.filter(receptacle => receptacle.stock > 0 and has_room(receptacle, neighbor))
+  series = Set.of(holders.map(receptacle => receptacle.series))
+  @probes.count(
+    probe => probe.stock > 0
+      and tips.has(probe.tip)
+      and probe.tip_diameter < pad.diameter
+      and series.has(probe.series)
+  )
+}
+
+// Each footprint is at most the distance between the two pads, so their halves add up to no more.
+proof fn sound_choices_are_apart(a: Choice, b: Choice, inventory: Inventory, pads: [Pad]) {
+  require is_sound(a, inventory, pads), is_sound(b, inventory, pads)
+
+  claim a.index == b.index or not overlap(a, b)
+
+  if a.index == b.index { return }
+  distance = squared_pitch(a.pad, b.pad)
+  prove squared_pitch(b.pad, a.pad) == distance
+  first = a.receptacle.diameter.units + 2 * a.receptacle.clearance.units
+  second = b.receptacle.diameter.units + 2 * b.receptacle.clearance.units
+  prove square(first) <= distance
+  prove square(second) <= distance
+  prove square(first + second) <= 4 * distance
+}

@@ -1,0 +1,123 @@
+fn test_pad(name: Str, x: Coordinate, diameter: Diameter = 1, finish: Finish = :enig) -> Pad {
+  Pad { name, x, y: 0, diameter, finish }
+}
+
+fn probes_of(plan: Plan) -> List<Text> {
+  plan.chosen.map(choice => "{choice.pad.name} {choice.probe.number}")
+}
+
+fn reasons_of(plan: Plan) -> List<(Text, Reason)> {
+  plan.unserved.map(refusal => (refusal.pad.name, refusal.reason))
+}
+
+test "each pad gets parts or a reason, and the bill adds the parts up" {
+  plan = sample_inventory().plan([
+    test_pad("A", 0),
+    test_pad("B", 2.54, finish: :hasl),
+    test_pad("tiny", 20, diameter: 0.3),
+    test_pad("C", 21.27),
+    test_pad("left", 30),
+    test_pad("right", 31),
+  ])
+
+  expect probes_of(plan) == ["A P100-dome", "B P100-crown", "C P50-dome"]
+  expect reasons_of(plan) == [
+    ("tiny", :pad_too_small(0.4)),
+    ("left", :too_close(Neighbor { index: 5, pitch: 1 })),
+    ("right", :too_close(Neighbor { index: 4, pitch: 1 })),
+  ]
+
+  expect plan.bill.probes == Map.of_pairs([("P100-dome", 1), ("P100-crown", 1), ("P50-dome", 1)])
+  expect plan.bill.receptacles == Map.of_pairs([("R100", 2), ("R50", 1)])
+}
+
+test "no pads need no parts" { expect sample_inventory().plan([]) == Plan {} }
+
+test "a pad that's listed twice isn't drilled twice" {
+  plan = sample_inventory().plan([test_pad("A", 0), test_pad("A", 0)])
+  expect plan.chosen.is_empty() and plan.unserved.map(refusal => refusal.index) == [0, 1]
+}
+
+test "pads fall back on slimmer barrels until the stock runs out" {
+  pads = [test_pad("A", 0), test_pad("B", 5), test_pad("C", 10), test_pad("D", 15)]
+  plan = sample_inventory(stock: 1).plan(pads)
+  expect probes_of(plan) == ["A P100-dome", "B P75-dome", "C P50-dome"]
+  expect reasons_of(plan) == [("D", :out_of_stock)]
+}
+
+test "a pad with other options leaves a scarce part to the pad that needs it" {
+  sample = sample_inventory(stock: 1)
+  inventory = Inventory(sample.probes[..2], sample_inventory().receptacles)
+  plan = inventory.plan([
+    test_pad("tin", 0, finish: :immersion_tin),
+    test_pad("solder", 5, finish: :hasl),
+  ])
+  expect probes_of(plan) == ["tin P100-dome", "solder P100-crown"]
+}
+
+// Sizes are drawn in whole millimeters from a few values, so that they often clash or tie.
+type Few = Int where 0 <= it <= 3
+type Spot = Int where 0 <= it <= 12
+
+data DrawnPad { x: Spot, y: Spot, diameter: Few, finish: Finish }
+data DrawnProbe { series: Bool, tip: TipStyle, diameter: Few, stock: Few }
+data DrawnReceptacle { series: Bool, diameter: Few, clearance: Bool, stock: Few }
+
+fn mm(whole: Int) -> Mm { Mm.units(whole * 10_000) }
+
+test "any plan keeps the rules" (
+  spots: List<DrawnPad>,
+  drawn_probes: List<DrawnProbe>,
+  drawn_receptacles: List<DrawnReceptacle>,
+) {
+  pads = spots.map(it => Pad {
+    name: "TP",
+    x: mm(it.x),
+    y: mm(it.y),
+    diameter: mm(it.diameter + 1),
+    finish: it.finish,
+  })
+
+  var probes = List<Probe>(), receptacles = List<Receptacle>()
+  for at, it in drawn_probes {
+    size = mm(it.diameter + 1)
+    probes.push(Probe {
+      number: "P{at}",
+      series: "{it.series}",
+      tip: it.tip,
+      tip_diameter: size,
+      barrel_diameter: size,
+      stock: it.stock,
+    })
+  }
+
+  for at, it in drawn_receptacles {
+    receptacles.push(Receptacle {
+      number: "R{at}",
+      series: "{it.series}",
+      diameter: mm(it.diameter + 1),
+      clearance: if it.clearance { 0.5 } else { 0 },
+      stock: it.stock,
+    })
+  }
+
+  plan = Inventory(probes, receptacles).plan(pads)
+  served = plan.chosen.map(choice => Int(choice.index))
+  refused = plan.unserved.map(refusal => Int(refusal.index))
+  expect served.is_sorted() and refused.is_sorted()
+  expect (served + refused).sorted() == List.filled_by(pads.size, index => index)
+
+  for at, a in plan.chosen {
+    expect a.probe.tip_diameter < a.pad.diameter and a.probe.series == a.receptacle.series
+    expect plan.chosen.count(b => b.probe == a.probe) <= a.probe.stock
+    expect plan.chosen.count(b => b.receptacle == a.receptacle) <= a.receptacle.stock
+    for b in plan.chosen[..at] {
+      distance = F64((a.pad.x - b.pad.x).units).hypot(F64((a.pad.y - b.pad.y).units))
+      expect distance >= radius(a.receptacle) + radius(b.receptacle)
+    }
+  }
+}
+
+fn radius(receptacle: Receptacle) -> F64 {
+  F64(receptacle.diameter.units) / 2.0 + F64(receptacle.clearance.units)
+}
