@@ -1,5 +1,42 @@
 // What the tests of this package's users need. Nothing here is in a build.
 
+// A test that says `with probe_catalog` gets a well-stocked catalog, and a pace to match.
+with Catalog = replaceable(FakeCatalog {}), Pace = replaceable(stated_rate(5, 1s))
+
+// A catalog that lists `inventory`, a few parts to a page. A test may change its fields.
+pub shared data FakeCatalog {
+  inventory: Inventory = sample_inventory(),
+  page_size: AtLeastOne = 4,
+  // When each query arrived.
+  queries: List<MonotonicTime> = [],
+}
+
+pub FakeCatalog is Catalog {
+  fn probes(edit self, cursor: Text?) -> Catalog.probes {
+    @queries.push(Clock.monotonic())
+    :ok(fake_page(@inventory.probes, cursor, @page_size))
+  }
+
+  fn receptacles(edit self, cursor: Text?) -> Catalog.receptacles {
+    @queries.push(Clock.monotonic())
+    :ok(fake_page(@inventory.receptacles, cursor, @page_size))
+  }
+}
+
+// The most queries that arrived in any period of this length.
+pub fn FakeCatalog.most_queries_in(self, period: Duration) -> Int {
+  @queries.map(start => @queries.count(time => start <= time < start + period)).max() else 0
+}
+
+// A cursor is the position of its page's first item.
+fn fake_page<Item: Owned + Copy>(items: [Item], cursor: Text?, size: AtLeastOne) -> Answer<Item> {
+  start = (cursor else "0").to_int() else return :refused("no such page")
+  if not (0 <= start <= items.size) { return :refused("no such page") }
+
+  end = start + min(size, items.size - start)
+  :page(Page { items: copy items[start..end], next: if end < items.size { "{end}" } else { none } })
+}
+
 // A small range of made-up parts, with `stock` of each. Its series are named for their pitch in
 // mils, and each has a tip for every finish.
 //

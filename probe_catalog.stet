@@ -3,6 +3,15 @@
 
 pub module
 
-part pads, parts, choosing, planning
+import rate_limit
+import tasks
+
+part pads, parts, choosing, planning, catalog
 
 must only panic explicitly
+
+// Reads the catalog, and chooses parts for the pads on one side of a board.
+pub fn plan_fixture(pads: [Pad], limits: Limits = Limits {}) -> Plan fails CatalogError
+    uses Catalog, Pace, tasks {
+  read_inventory(limits).plan(pads)
+}
