@@ -2,6 +2,10 @@
 
 part of probe_catalog
 
+// The wait after a failed query doubles from the first of these to the second.
+const first_delay = 1s
+const longest_delay = 30s
+
 // `next` is the cursor of the following page, and is none on the last one.
 pub data Page<Item: Owned> { items: List<Item>, next: Text? = none }
 
@@ -24,22 +28,11 @@ pub port Catalog {
   receptacles(cursor: Text?) within 30s -> Answer<Receptacle>
 }
 
-// Counts the queries of all tasks and cores. Provide it once, around everything that uses Catalog.
-pub locked port Pace = rate_limit.Limiter
-
-// Returns a provider of Pace, for a catalog that allows `queries` in any period of length `per`.
-// The catalog counts a query when it arrives, so each is counted here for `margin` longer than
-// that. The default is a tenth of `per`, up to 1 s.
-pub fn stated_rate(queries: Int, per: Duration, margin: Duration? = none) -> rate_limit.Limiter
-    uses tasks {
-  require 1 <= queries <= 0x7fff_ffff, 0s < per <= 366 * 24h
-
-  rate_limit.Limiter.new(rate_limit.WindowLimit { n: queries, per }, margin)
-}
-
 pub type AtLeastOne = Int where it >= 1
 
 pub data Limits {
+  // The most times that one page is asked for, if the catalog throttles or is unavailable.
+  max_attempts: AtLeastOne = 5,
   // The longest that one query waits for its turn.
   max_wait: Duration = 5m,
   // The most pages of probes, and of receptacles.
@@ -57,7 +50,8 @@ pub type CatalogError =
 pub CatalogError is Shown {
   fn text(self) -> Text {
     match self {
-      :throttled => "the catalog's rate limit gave no turn within max_wait"
+      :throttled =>
+        "the catalog's rate limit needs more time or tries (see max_wait and max_attempts)"
       :unavailable(why) => "the catalog is unavailable: {why}"
       :refused(why) => "the catalog can't be read: {why}"
       :too_many_pages => "the catalog has more pages than max_pages"
@@ -68,7 +62,7 @@ pub CatalogError is Shown {
 
 // Reads every page of the catalog, or fails. It never returns just a part of it.
 pub fn read_inventory(limits: Limits = Limits {}) -> Inventory fails CatalogError
-    uses Catalog, Pace, tasks {
+    uses Catalog, Pace, Clock, tasks {
   probes = read_pages(limits, cursor => ask_for_probes(cursor, limits))
   receptacles = read_pages(limits, cursor => ask_for_receptacles(cursor, limits))
   Inventory(probes, receptacles)
@@ -80,7 +74,7 @@ fn read_pages<Item: Owned>(
 ) -> List<Item> fails CatalogError {
   var items = List<Item>(), cursor: Text? = none, seen = Set<Text>()
   for _ in 0..limits.max_pages {
-    Page { items: found, next } = read_page(() => ask(cursor))
+    Page { items: found, next } = read_page(limits, () => ask(cursor))
     items.append(found)
     following = next else return items
     if not seen.add(following) { fail :refused("its pages go around in a circle") }
@@ -90,21 +84,36 @@ fn read_pages<Item: Owned>(
   fail :too_many_pages
 }
 
-fn read_page<Item: Owned>(ask: fn() -> Answer<Item> fails CatalogError) -> Page<Item>
-    fails CatalogError {
-  match take ask() {
-    :page(page) => page
-    :throttled(_) => fail :throttled
-    :unavailable(why) => fail :unavailable(why)
-    :refused(why) => fail :refused(why)
+// The waits between attempts are pauses of Pace, so that they hold back other readers too.
+fn read_page<Item: Owned>(
+  limits: Limits,
+  ask: fn() -> Answer<Item> fails CatalogError,
+) -> Page<Item> fails CatalogError {
+  var problem = CatalogError.throttled
+  for attempt in 1..=limits.max_attempts {
+    delay = backoff.delay_after(attempt, first_delay, longest_delay)
+    match take ask() {
+      :page(page) => return page
+      :refused(why) => fail :refused(why)
+      :throttled(asked) => {
+        Pace.pause(max(delay, asked else 0s))
+        problem = :throttled
+      }
+      :unavailable(why) => {
+        Pace.pause(delay)
+        problem = :unavailable(why)
+      }
+    }
   }
+
+  fail problem
 }
 
 fn ask_for_probes(cursor: Text?, limits: Limits) -> Answer<Probe> fails CatalogError {
-  claim before Catalog.probes(_) { rate_limit.wait_for_turn returned _ }
+  claim before Catalog.probes(_) { last Pace.begin returned :allowed and Pace.end never called }
   claim Catalog.probes.calls.size <= 1
 
-  wait_for_turn(limits)
+  _turn = take_turn(limits.max_wait)
   match Catalog.probes(cursor) {
     :ok(answer) => answer
     :timed_out | :canceled | :malformed | :cut_short(_) => no_answer()
@@ -112,19 +121,16 @@ fn ask_for_probes(cursor: Text?, limits: Limits) -> Answer<Probe> fails CatalogE
 }
 
 fn ask_for_receptacles(cursor: Text?, limits: Limits) -> Answer<Receptacle> fails CatalogError {
-  claim before Catalog.receptacles(_) { rate_limit.wait_for_turn returned _ }
+  claim before Catalog.receptacles(_) {
+    last Pace.begin returned :allowed and Pace.end never called
+  }
+
   claim Catalog.receptacles.calls.size <= 1
 
-  wait_for_turn(limits)
+  _turn = take_turn(limits.max_wait)
   match Catalog.receptacles(cursor) {
     :ok(answer) => answer
     :timed_out | :canceled | :malformed | :cut_short(_) => no_answer()
-  }
-}
-
-fn wait_for_turn(limits: Limits) fails CatalogError {
-  tasks.limit_waits(limits.max_wait, () => rate_limit.wait_for_turn(Pace)) catch _ {
-    fail if tasks.is_canceled() { :canceled } else { :throttled }
   }
 }
 

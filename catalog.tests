@@ -1,3 +1,5 @@
+import sim
+
 with probe_catalog
 
 test "every page is read once, whatever its size" {
@@ -58,4 +60,97 @@ test "a turn that's further off than max_wait isn't waited for" with Pace = stat
 test "a reader that's canceled stops asking" with Pace = stated_rate(1, 10s) {
   expect tasks.cancel_when(() => read_inventory(), () => { _ = tasks.sleep(15s) }) fails :canceled
   expect Catalog.queries.size == 2
+}
+
+test "a catalog that enforces its stated rate never has to throttle"
+    with Catalog = throttling_catalog(5, 1s) {
+  tasks.each_index(10, _ => { _ = read_inventory() })
+  expect Catalog.queries.size == 40 and Catalog.throttled == 0
+}
+
+test "a catalog that's stricter than it states is waited for"
+    with Catalog = throttling_catalog(1, 20s) {
+  expect read_inventory() == sample_inventory()
+  expect Catalog.throttled == 3  // That's once for each page after the first.
+}
+
+test "a catalog that throttles every query is given up on at once"
+    with Catalog = throttling_catalog(0, 1s) {
+  expect read_inventory() fails :throttled
+  expect Catalog.queries.size == 1
+}
+
+test "a wait that the catalog asks for also holds for the next reader" {
+  start = Clock.monotonic()
+  Catalog.probes.answer_next(:ok(:throttled(1m)))
+  expect read_inventory(Limits { max_attempts: 1 }) fails :throttled
+  expect read_inventory() succeeds
+  expect Catalog.queries[0] - start >= 1m
+}
+
+test "a page that fails is asked for again, after longer and longer waits" {
+  start = Clock.monotonic()
+  failure: Catalog.receptacles =
+    each(:ok(:unavailable("down")), :ok(:throttled(none)), :timed_out, :malformed)
+  for _ in 0..4 { Catalog.receptacles.answer_next(failure) }
+  expect read_inventory() == sample_inventory()
+  expect 15s <= Clock.monotonic() - start < 16s
+}
+
+test "a catalog that stays down is a failure" {
+  for _ in 0..5 { Catalog.probes.answer_next(:ok(:unavailable("down"))) }
+  expect read_inventory() fails :unavailable("down")
+  expect Catalog.probes.calls.size == 5
+}
+
+fn read_three_at_once() {
+  tasks.each_index(3, _ => {
+    inventory = read_inventory(Limits { max_attempts: 2 }) catch _ { return }
+    expect inventory == sample_inventory()
+  })
+}
+
+test "whatever is lost or late, readers get the whole catalog or fail" {
+  simulate(() => read_three_at_once())
+}
+
+// No client can know when a query will arrive once it has timed out, so that fault is left out.
+test "whatever is lost or slow, queries arrive within the rate" with Pace = stated_rate(2, 1s) {
+  simulate(except: [:late_request], () => read_three_at_once())
+  expect Catalog.most_queries_in(1s) <= 2
+}
+
+test "a reader that's stopped in a query doesn't keep its turn" with Pace = stated_rate(1, 1s) {
+  sim.allow_panics(1)
+  expect tasks.isolated(() => {
+    with Catalog = BrokenCatalog {} { read_inventory() }
+  }) fails tasks.StopReport { .. }
+
+  expect read_inventory() succeeds
+}
+
+type BrokenCatalog {}
+
+BrokenCatalog is Catalog {
+  fn probes(self, _cursor: Text?) -> Catalog.probes { panic("broken") }
+  fn receptacles(self, _cursor: Text?) -> Catalog.receptacles { panic("broken") }
+}
+
+test "any rate is kept, by any number of readers" (queries: u8, per_ms: u16, readers: u8) {
+  sim.set_max_delay(0ms)  // If queries take no time, the readers also use all of the rate.
+  count = 1 + queries % 100
+  per = Duration.from_ms(1 + Int(per_ms))
+  with Pace = stated_rate(count, per) {
+    tasks.each_index(readers % 40, _ => { _ = read_inventory(Limits { max_wait: forever }) })
+  }
+
+  expect Catalog.most_queries_in(per) == min(count, Catalog.queries.size)
+}
+
+test "a query that's slow to arrive doesn't crowd later ones" with Pace = stated_rate(2, 1s) {
+  simulate(replay: "slow(Catalog.probes, 1, 1500ms)", () => tasks.each_index(3, _ => {
+    _ = read_inventory()
+  }))
+
+  expect Catalog.most_queries_in(1s) == 2
 }

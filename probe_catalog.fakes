@@ -1,5 +1,7 @@
 // What the tests of this package's users need. Nothing here is in a build.
 
+import rate_limit
+
 // A test that says `with probe_catalog` gets a well-stocked catalog, and a pace to match.
 with Catalog = replaceable(FakeCatalog {}), Pace = replaceable(stated_rate(5, 1s))
 
@@ -7,20 +9,61 @@ with Catalog = replaceable(FakeCatalog {}), Pace = replaceable(stated_rate(5, 1s
 pub shared data FakeCatalog {
   inventory: Inventory = sample_inventory(),
   page_size: AtLeastOne = 4,
-  // When each query arrived.
+  // If there's a limit, queries beyond it are throttled.
+  limit: rate_limit.WindowLimit? = none,
+  window: rate_limit.Window = rate_limit.Window.new(),
+  // When each query arrived, and how many of them were throttled.
   queries: List<MonotonicTime> = [],
+  throttled: Int = 0,
+}
+
+// A catalog that has only `left` of each part, so that it runs out partway through a board.
+pub fn out_of_stock_catalog(left: Size = 0) -> FakeCatalog {
+  FakeCatalog { inventory: sample_inventory(stock: left) }
+}
+
+// A catalog that answers only so many queries in any period, and tells the others how long to wait.
+// With 0 queries, it throttles them all.
+pub fn throttling_catalog(queries: u16, per: Duration) -> FakeCatalog {
+  FakeCatalog { limit: rate_limit.WindowLimit { n: queries, per } }
 }
 
 pub FakeCatalog is Catalog {
   fn probes(edit self, cursor: Text?) -> Catalog.probes {
-    @queries.push(Clock.monotonic())
+    if @count_query() is :wait(delay) { return :ok(:throttled(delay)) }
     :ok(fake_page(@inventory.probes, cursor, @page_size))
   }
 
   fn receptacles(edit self, cursor: Text?) -> Catalog.receptacles {
-    @queries.push(Clock.monotonic())
+    if @count_query() is :wait(delay) { return :ok(:throttled(delay)) }
     :ok(fake_page(@inventory.receptacles, cursor, @page_size))
   }
+}
+
+fn FakeCatalog.count_query(edit self) -> rate_limit.Decision {
+  now = Clock.monotonic()
+  @queries.push(now)
+  limit = @limit else return :allowed
+  decision = @window.try_take(limit, now)
+  if decision is :wait(_) { @throttled += 1 }
+  decision
+}
+
+// Sells all of one part to someone else. The number has to be listed, so a typo isn't missed.
+pub fn FakeCatalog.sell_out(edit self, number: Str) {
+  require @inventory.probes.any(probe => probe.number == number)
+    or @inventory.receptacles.any(receptacle => receptacle.number == number)
+
+  var probes = @inventory.probes, receptacles = @inventory.receptacles
+  for edit probe in probes {
+    if probe.number == number { probe.stock = 0 }
+  }
+
+  for edit receptacle in receptacles {
+    if receptacle.number == number { receptacle.stock = 0 }
+  }
+
+  @inventory = Inventory(probes, receptacles)
 }
 
 // The most queries that arrived in any period of this length.

@@ -3,15 +3,16 @@
 
 pub module
 
+import backoff
 import rate_limit
 import tasks
 
-part pads, parts, choosing, planning, catalog
+part pads, parts, choosing, planning, pacing, catalog
 
 must only panic explicitly
 
 // Reads the catalog, and chooses parts for the pads on one side of a board.
 pub fn plan_fixture(pads: [Pad], limits: Limits = Limits {}) -> Plan fails CatalogError
-    uses Catalog, Pace, tasks {
+    uses Catalog, Pace, Clock, tasks {
   read_inventory(limits).plan(pads)
 }

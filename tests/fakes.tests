@@ -1,0 +1,44 @@
+// Uses the fakes as another program's tests would.
+
+import probe_catalog { Catalog, Pad }
+
+with probe_catalog
+
+fn row_of_pads(count: u8) -> List<Pad> {
+  List.filled_by(count, at => Pad {
+    name: "TP{at}",
+    x: probe_catalog.Mm.units(at * 25_400),
+    y: 0,
+    diameter: 1,
+    finish: :enig,
+  })
+}
+
+test "the usual fake serves every pad" {
+  expect probe_catalog.plan_fixture(row_of_pads(50)).bill.receptacles
+    == Map.of_pairs([("R100", 50)])
+}
+
+test "a catalog that's out of stock serves none"
+    with Catalog = probe_catalog.out_of_stock_catalog() {
+  plan = probe_catalog.plan_fixture(row_of_pads(2))
+  expect plan.unserved.map(refusal => refusal.reason) == [:out_of_stock, :out_of_stock]
+}
+
+test "a catalog can run out partway through a board"
+    with Catalog = probe_catalog.out_of_stock_catalog(left: 2) {
+  plan = probe_catalog.plan_fixture(row_of_pads(8))
+  expect plan.chosen.size == 6 and plan.unserved.size == 2
+}
+
+test "a part can sell out between two plans" with Catalog = probe_catalog.FakeCatalog {} {
+  expect probe_catalog.plan_fixture(row_of_pads(1)).chosen[0].probe.number == "P100-dome"
+  Catalog.sell_out(each("P100-dome", "R100"))
+  expect probe_catalog.plan_fixture(row_of_pads(1)).chosen[0].probe.number == "P75-dome"
+}
+
+test "a throttling catalog only delays the plan"
+    with Catalog = probe_catalog.throttling_catalog(2, 10s) {
+  expect probe_catalog.plan_fixture(row_of_pads(3)).chosen.size == 3
+  expect Catalog.throttled == 1
+}
