@@ -2,6 +2,8 @@
 
 part of probe_catalog
 
+const query_timeout = 30s
+
 // The wait after a failed query doubles from the first of these to the second.
 const first_delay = 1s
 const longest_delay = 30s
@@ -24,8 +26,8 @@ pub type Answer<Item: Owned> =
 // The operations don't say `dials`, because a package that calls such an operation can only be
 // added as trusted, with all of its user's rights. The provider knows the host.
 pub port Catalog {
-  probes(cursor: Text?) within 30s -> Answer<Probe>
-  receptacles(cursor: Text?) within 30s -> Answer<Receptacle>
+  probes(cursor: Text?) within query_timeout -> Answer<Probe>
+  receptacles(cursor: Text?) within query_timeout -> Answer<Receptacle>
 }
 
 pub type AtLeastOne = Int where it >= 1

@@ -4,10 +4,13 @@
 pub module
 
 import backoff
+import grants
+import json { Json }
 import rate_limit
 import tasks
+import web
 
-part pads, parts, choosing, planning, pacing, catalog
+part pads, parts, choosing, planning, pacing, catalog, http_catalog
 
 must only panic explicitly
 

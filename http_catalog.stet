@@ -1,0 +1,80 @@
+// A provider of Catalog for a supplier's JSON API, which README.md describes.
+
+part of probe_catalog
+
+// It sends its queries through `grants.Site`, so the program chooses the host and keeps the key.
+pub data HttpCatalog { service: Text = "catalog" }
+
+// A missing size is an error and has no default. A clearance of 0 would let receptacles overlap.
+data ProbePage is Json { items: List<ListedProbe>, next: Text? = none }
+data ReceptaclePage is Json { items: List<Receptacle>, next: Text? = none }
+
+Receptacle is Json
+
+// The tip is a Text here, so that one new style doesn't make the whole catalog unreadable.
+data ListedProbe is Json {
+  number: PartNumber,
+  series: Text,
+  tip: Text,
+  tip_diameter: Diameter,
+  barrel_diameter: Diameter,
+  stock: Size,
+}
+
+fn ListedProbe.probe(self) -> Probe {
+  Probe {
+    number: @number,
+    series: @series,
+    tip: TipStyle.from_name(@tip.lower_ascii()) else :other,
+    tip_diameter: @tip_diameter,
+    barrel_diameter: @barrel_diameter,
+    stock: @stock,
+  }
+}
+
+pub HttpCatalog is Catalog {
+  fn probes(self, cursor: Text?) -> Catalog.probes uses Clock, Site, tasks {
+    path: Href = if cursor is some(after) { "/probes?cursor={after}" } else { "/probes" }
+    :ok(@get_page(path, body => {
+      page = json.decode<ProbePage>(body)
+      Page { items: page.items.map(listed => listed.probe()), next: page.next }
+    }))
+  }
+
+  fn receptacles(self, cursor: Text?) -> Catalog.receptacles uses Clock, Site, tasks {
+    path: Href = if cursor is some(after) { "/receptacles?cursor={after}" } else { "/receptacles" }
+    :ok(@get_page(path, body => {
+      page = json.decode<ReceptaclePage>(body)
+      Page { items: page.items, next: page.next }
+    }))
+  }
+}
+
+fn HttpCatalog.get_page<Item: Owned>(
+  self,
+  path: Href,
+  decode: fn([u8]) -> Page<Item> fails json.Error,
+) -> Answer<Item> {
+  sent = grants.SiteClient { service: @service, timeout: query_timeout }.send(path, web.Request {})
+  :response(response) = sent else {
+    return if is_lasting(sent) { :refused(sent.describe()) } else { :unavailable(sent.describe()) }
+  }
+
+  asked_wait = response.retry_after(Clock.now(), limit: forever)
+  match response.status {
+    200 => :page(decode(response.body) catch e { return :refused("{e}") })
+    429 => :throttled(asked_wait)
+    503 if asked_wait is not none => :throttled(asked_wait)
+    408 | 500..=599 => :unavailable("status {response.status}")
+    else => :refused("status {response.status}")
+  }
+}
+
+// Whether sending the same request again would end in the same way.
+fn is_lasting(sent: web.SendResult) -> Bool {
+  match sent {
+    :not_sent(why) => why.is_lasting()
+    :invalid(_) | :too_large(_, _) => true
+    :response(_) | :truncated(_, _) | :lost(_) | :timed_out | :canceled(_) => false
+  }
+}

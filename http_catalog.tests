@@ -1,0 +1,99 @@
+with grants.Site = grants.FakeSite {}, Catalog = HttpCatalog {}, Pace = stated_rate(5, 1s)
+
+const no_parts = `{"items":[]}`
+
+const dome =
+  `{"number":"P1","series":"100","tip":"dome","tip_diameter":0.9,"barrel_diameter":1.37,"stock":7}`
+
+const holder =
+  `{"number":"R1","series":"100","diameter":1.74,"clearance":0.4,"stock":3,"color":"gold"}`
+
+fn page_of(item: Str, next: Str = "null") -> web.SendResult {
+  web.reply(200, `{"items":[` + item + `],"next":` + next + "}")
+}
+
+test "pages are followed, and a cursor can't change the address" {
+  grants.Site.replies = [
+    page_of(dome, `"a&b/c"`),
+    web.reply(200, no_parts),
+    page_of(holder, `"2"`),
+    web.reply(200, no_parts),
+  ]
+  expect read_inventory() == Inventory(
+    [
+      Probe {
+        number: "P1",
+        series: "100",
+        tip: :dome,
+        tip_diameter: 0.9,
+        barrel_diameter: 1.37,
+        stock: 7,
+      },
+    ],
+    [Receptacle { number: "R1", series: "100", diameter: 1.74, clearance: 0.4, stock: 3 }],
+  )
+
+  expect grants.Site.sent.map(request => request.path)
+    == ["/probes", "/probes?cursor=a%26b%2Fc", "/receptacles", "/receptacles?cursor=2"]
+}
+
+test "a tip's style is read in any case, and an unknown one is kept as other" {
+  (listed, style) = each(("Crown", TipStyle.crown), ("cup", TipStyle.other))
+  grants.Site.replies = [page_of(dome.replace("dome", listed)), page_of(holder)]
+  expect read_inventory().probes[0].tip == style
+}
+
+test "a receptacle with a missing or impossible size is refused, and nothing is guessed" {
+  (good, bad) = each(
+    (`"clearance":0.4,`, ""),
+    ("0.4", "-0.4"),
+    ("0.4", "0.40001"),
+    ("1.74", "0"),
+    ("1.74", "1e30"),
+    (`"stock":3`, `"stock":-3`),
+    (`"R1"`, `""`),
+  )
+
+  grants.Site.replies = [page_of(dome), page_of(holder.replace(good, bad))]
+  expect read_inventory() fails :refused(_)
+  expect grants.Site.sent.size == 2
+}
+
+test "an answer that another try wouldn't change is refused at once" {
+  grants.Site.replies = [
+    each(
+      web.reply(401),
+      web.reply(404),
+      web.reply(302),
+      web.reply(200, "<html>"),
+      web.reply(200, `{}`),
+      :not_sent(:not_granted),
+    ),
+  ]
+  expect read_inventory() fails :refused(_)
+  expect grants.Site.sent.size == 1
+}
+
+test "a passing failure is tried again" {
+  failure = each(web.reply(500), web.reply(503), web.reply(408), web.reply(429), :timed_out)
+  grants.Site.replies = [failure, page_of(dome), page_of(holder)]
+  expect read_inventory().probes.size == 1
+}
+
+test "Retry-After is waited out" {
+  grants.Site.replies = [
+    web.reply(each(429, 503), "", [("retry-after", "90")]),
+    page_of(dome),
+    page_of(holder),
+  ]
+  start = Clock.monotonic()
+  expect read_inventory() succeeds
+  expect 90s <= Clock.monotonic() - start < 91s
+}
+
+test "a Retry-After of years is a failure, and no further query is sent" {
+  grants.Site.replies = [web.reply(429, "", [("retry-after", "999999999999")])]
+  expect read_inventory() fails :throttled
+  expect read_inventory() fails :throttled
+  expect grants.Site.sent.size == 1
+}
