@@ -65,6 +65,8 @@ pub CatalogError is Shown {
 // Reads every page of the catalog, or fails. It never returns just a part of it.
 pub fn read_inventory(limits: Limits = Limits {}) -> Inventory fails CatalogError
     uses Catalog, Pace, Clock, tasks {
+  claim never uses Catalog except [ask_for_probes, ask_for_receptacles]
+
   probes = read_pages(limits, cursor => ask_for_probes(cursor, limits))
   receptacles = read_pages(limits, cursor => ask_for_receptacles(cursor, limits))
   Inventory(probes, receptacles)

@@ -55,6 +55,18 @@ test "a pad with other options leaves a scarce part to the pad that needs it" {
   expect probes_of(plan) == ["tin P100-dome", "solder P100-crown"]
 }
 
+test "a dense board of 2,500 pads is served in full" {
+  pads = List.filled_by(2_500, at => Pad {
+    name: "TP{at}",
+    x: Mm.units(at % 50 * 19_050),
+    y: Mm.units(at / 50 * 19_050),
+    diameter: 1,
+    finish: Finish.all[at % 8],
+  })
+
+  expect sample_inventory().plan(pads).bill.receptacles == Map.of_pairs([("R75", 2_500)])
+}
+
 // Sizes are drawn in whole millimeters from a few values, so that they often clash or tie.
 type Few = Int where 0 <= it <= 3
 type Spot = Int where 0 <= it <= 12
