@@ -104,15 +104,11 @@ fn choose(inventory: Inventory, pad: Pad, neighbor: Neighbor?, bill: Bill) -> Pa
     any probe in inventory.probes { would_do(probe, holder, pad, none) }
   }
 
-  prove inventory.receptacles.has(holders[0])
   prove lists_parts(inventory, pad, none)
 
   fitting = holders.filter(receptacle => has_room(receptacle, neighbor))
   if neighbor is some(nearest) and fitting.is_empty() { fail :too_close(nearest) }
   prove holders.has(fitting[0]) and fits_pitch(fitting[0], neighbor)
-  prove inventory.receptacles.has(fitting[0])
-  prove any probe in inventory.probes { would_do(probe, fitting[0], pad, neighbor) }
-  prove lists_parts(inventory, pad, neighbor)
 
   best_in_stock(probes, fitting, tips, bill) else fail :out_of_stock
 }

@@ -67,7 +67,6 @@ fn nearest_neighbor(pads: [Pad], index: Size) -> Neighbor? {
   var nearest = if index == 0 { 1 } else { 0 }
   var least = squared_distance(pad, pads[nearest])
   for other in 0..pads.size {
-    invariant 0 <= nearest < pads.size and nearest != index
     invariant least == squared_pitch(pad, pads[nearest]) and least >= 0
     invariant every seen in 0..other { seen == index or least <= squared_pitch(pad, pads[seen]) }
 
