@@ -4,6 +4,7 @@
 - **How is the drilling clearance counted?** Here it's a ring around each receptacle, so the board between two holes is at least the sum of their clearances. If a supplier means the whole wall between two holes, this errs on the safe side.
 - **Should a pad get room that its neighbor doesn't use?** Here it doesn't. A receptacle has to fit the pitch to the nearest pad, even if that pad gets a slimmer receptacle or none. So two pads that are too close are both refused, and the engineer chooses which to drop.
 - **Where does the catalog state its rate?** Here the caller copies it from the supplier's terms, since asking the catalog for it would already be a query.
+- **What API does the supplier have?** The spec names none, so `HttpCatalog` speaks a small one of our own, which README.md gives.
 
 ## Rules that must always hold
 1. No two of my receptacles overlap, counting the catalog's drilling clearance.
@@ -13,3 +14,16 @@
 5. The bill of materials lists exactly the chosen parts, and never more than the supplier has.
 6. The catalog is never queried faster than its stated rate.
 7. A catalog that couldn't be read in full never passes for one that lacks parts.
+
+## Other rules
+- Two receptacles whose clearances just touch don't overlap.
+- One plan is for one side of one board, and its pads are round. For another shape, give the largest circle that fits inside it.
+- A pad's name is only a label. A pad that's listed twice is too close to itself, so both are refused.
+- A length has at most four decimal places and is at most 100 m, so that distances compare exactly. A catalog with any other size, or a missing one, is refused whole.
+- A probe whose tip style is unknown is never chosen. A part number that's listed twice counts as its later listing.
+- Pads with the fewest options get their parts first, and equal ones go in the order given. When stock is short, some other sharing might serve more pads.
+- After the barrel and the tip's style, ties go to the wider tip and then the first part number. The probe gets the slimmest receptacle that's left for it.
+- Planning reserves and orders nothing, so two plans may count on the same stock.
+- A query counts against the rate from when it's sent until one period after it ends. Other processes' queries aren't counted.
+- A query has 30 s. After one that's throttled or fails, all readers wait 1 s, doubling up to 30 s, or as long as the catalog asks if that's longer. By default, a page gets 5 tries, a try waits up to 5 minutes for its turn, and each list may have 10,000 pages.
+- Over HTTP, a 408, a 429, a 5xx and a failed connection are tried again. Any other status but 200 is a refusal.

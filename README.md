@@ -1,3 +1,105 @@
 # probe_catalog
 
-A Stet package that picks a spring probe and a receptacle for each test pad of a bed-of-nails fixture, from a supplier's catalog.
+A Stet package that picks a spring probe and a receptacle for each test pad of a bed-of-nails fixture, from a supplier's catalog. It returns the chosen parts, a bill of materials, and each pad that it couldn't serve, with the reason. It comes with fakes of the catalog for your tests.
+
+## Using it
+Add the package, and put `may use Clock, tasks, grants.Site` below its entry in package.stet. Your program's limits there also have to allow the supplier's host, as in `may connect to 127.0.0.1:8000`.
+
+    stet add ../probe_catalog fixtures/probe_catalog
+
+```stet
+import fixtures/probe_catalog { Catalog, HttpCatalog, Pace, Pad }
+import grants
+import web
+
+// Lengths are exact, and in millimeters.
+const board: List<Pad> = [
+  Pad { name: "GND", x: 0, y: 0, diameter: 1.5, finish: :hasl },
+  Pad { name: "SWDIO", x: 1.27, y: 0, diameter: 0.8, finish: :enig },
+]
+
+fn main() {
+  // Your program chooses the host, holds any key, and says what the package may ask for.
+  supplier = web.Client { site: web.site("http://127.0.0.1:8000") }
+  rules = [
+    grants.get("/probes").allow_extra([], ["cursor"]).max_calls(10_000),
+    grants.get("/receptacles").allow_extra([], ["cursor"]).max_calls(10_000),
+  ]
+
+  with grants.Site = grants.allow(supplier, rules),
+      Catalog = HttpCatalog {},
+      Pace = probe_catalog.stated_rate(5, per: 1s) {
+    plan = probe_catalog.plan_fixture(board)
+    for choice in plan.chosen { Console.print("{choice.pad.name}: {choice.probe.number}") }
+    for refusal in plan.unserved { Console.print("{refusal.pad.name}: {refusal.reason}") }
+    for number, quantity in plan.bill.receptacles { Console.print("{quantity} x {number}") }
+  }
+}
+```
+
+Provide `Pace` once, around all your plans and tasks, since each provider keeps its own count. `plan_fixture` fails with a `CatalogError` if it can't read the whole catalog, and takes `Limits` for retries, waits and pages. To try several layouts without more queries, call `read_inventory()` once, and then its `plan(pads)`.
+
+demo/main.stet is a longer example. To run it against the sample catalog:
+
+    stet build demo/main.stet -o tmp/demo
+    python3 -m http.server 8000 --bind 127.0.0.1 -d demo/catalog   # in another terminal
+    tmp/demo
+
+## How parts are chosen
+A probe will do if its tip suits the finish and is narrower than the pad, and a receptacle of its series fits the pitch to the nearest pad, with its clearance on both sides. Of those in stock, the widest barrel wins, and then the best tip.
+
+| Finish | Tips, best first |
+|-|-|
+| `hasl` | crown, serrated, chisel |
+| `lead_free_hasl` | chisel, blade, crown |
+| `osp`, `bare_copper` | blade, spear, chisel |
+| `immersion_tin`, `immersion_silver` | crown, serrated, dome |
+| `enig`, `hard_gold` | dome, flat |
+
+An unserved pad gets the first of these reasons that applies: `no_suitable_tip`, `pad_too_small` (with the narrowest tip), `no_receptacle`, `too_close` (with the neighbor and the pitch) and `out_of_stock`.
+
+Planning 10,000 pads from 5,000 probes takes about 3 seconds. The time grows with the square of the pads, so 100,000 take about half a minute, even from a small catalog.
+
+## The catalog
+`HttpCatalog` asks for `GET /probes` and `GET /receptacles`, and for each later page adds `?cursor=` with the last answer's `next`. The last page has no `next`. A receptacle's `diameter` covers its hole.
+
+    {"items": [{"number": "P50-dome", "series": "50", "tip": "dome", "tip_diameter": 0.4, "barrel_diameter": 0.78, "stock": 500}], "next": "2"}
+    {"items": [{"number": "R50", "series": "50", "diameter": 0.97, "clearance": 0.15, "stock": 500}]}
+
+For a supplier with another API, write your own provider of the port `Catalog`, which has two operations.
+
+## Testing your tool
+A test that says `with probe_catalog` gets a well-stocked `FakeCatalog` and a `Pace`. Its waits take no real time.
+
+```stet
+test "every pad is served" with probe_catalog {
+  expect probe_catalog.plan_fixture(board).chosen.size == 2
+}
+
+test "stock runs out" with probe_catalog, Catalog = probe_catalog.out_of_stock_catalog(left: 1) {
+  expect probe_catalog.plan_fixture(board).unserved[0].reason == :out_of_stock
+}
+
+test "it's throttled" with probe_catalog, Catalog = probe_catalog.throttling_catalog(2, 10s) {
+  expect probe_catalog.plan_fixture(board) succeeds
+  expect Catalog.throttled == 1
+}
+```
+
+`Catalog.sell_out(number)` empties one part's stock, and `FakeCatalog { inventory }` lists parts of your own. probe_catalog.fakes describes the sample parts.
+
+## What's proved
+For any pads, and whatever parts were read from the catalog:
+- No two chosen receptacles overlap, counting each one's drilling clearance.
+- Every chosen tip is narrower than its pad, and is one that the table above gives for its finish.
+- Every chosen probe and receptacle is one that was read, and the two are of the same series.
+- Each pad gets exactly one probe or one reason, and the reason is true. A pad is only unserved if no parts that would do are left once the bill is taken out of the stock.
+- The bill's quantities are those of the chosen parts, and none is more than the listed stock.
+- The package only queries the catalog while it holds a turn from `Pace`, and makes one query in a turn.
+
+## What's only tested
+- That `Pace` keeps its turns within the stated rate. The tests have many readers at once, lost and slow queries, and a real HTTP server. A query that has timed out, and reaches the supplier afterward, can arrive above the rate.
+- That every page is read and every part kept, or else the call fails. That includes the JSON, the retries and Retry-After.
+- That the best of the parts that would do is chosen, and that the results are in the order of the pads.
+
+Sizes are checked at run time, as a pad is made or a part is read. The table of tips is this package's own judgment, so compare it with your supplier's advice.
