@@ -17,5 +17,32 @@ must only panic explicitly
 // Reads the catalog, and chooses parts for the pads on one side of a board.
 pub fn plan_fixture(pads: [Pad], limits: Limits = Limits {}) -> Plan fails CatalogError
     uses Catalog, Pace, Clock, tasks {
+  // It reads the catalog once, under the caller's limits, and fails only as that does.
+  claim read_inventory.calls.size == 1
+  claim before read_inventory(given) { given == limits }
+  claim if fails CatalogError(problem) { read_inventory failed problem }
+
+  // It plans all of the pads from what it read, so each claim of `Inventory.plan` holds of it.
+  claim if succeeds {
+    last read_inventory returned inventory and identical(result, inventory.plan(pads))
+  }
+
+  // The spec's rules for a plan, as its caller sees them.
+  claim if succeeds {
+    every a in result.chosen {
+      every b in result.chosen { a.index == b.index or not overlap(a, b) }
+    }
+  }
+
+  claim if succeeds {
+    every choice in result.chosen {
+      pads.get(choice.index) == choice.pad and choice.probe.tip_diameter < choice.pad.diameter
+    }
+  }
+
+  claim if succeeds {
+    every index in 0..pads.size { answers_for(result, index) == 1 }
+  }
+
   read_inventory(limits).plan(pads)
 }

@@ -1,6 +1,6 @@
 // Uses the fakes as another program's tests would.
 
-import probe_catalog { Catalog, Pad }
+import probe_catalog { Catalog, Limits, Pad }
 
 with probe_catalog
 
@@ -41,4 +41,24 @@ test "a throttling catalog only delays the plan"
     with Catalog = probe_catalog.throttling_catalog(2, 10s) {
   expect probe_catalog.plan_fixture(row_of_pads(3)).chosen.size == 3
   expect Catalog.throttled == 1
+}
+
+test "a plan keeps to its caller's max_pages" {
+  expect probe_catalog.plan_fixture(row_of_pads(1), Limits { max_pages: 3 }) succeeds
+  expect probe_catalog.plan_fixture(row_of_pads(1), Limits { max_pages: 2 }) fails :too_many_pages
+  expect Catalog.queries.size == 4 + 2
+}
+
+test "a plan keeps to its caller's max_attempts" {
+  max_attempts = each(1, 2, 7)
+  for _ in 0..max_attempts { Catalog.probes.answer_next(:ok(:unavailable("down"))) }
+  limits = Limits { max_attempts }
+  expect probe_catalog.plan_fixture(row_of_pads(1), limits) fails :unavailable("down")
+  expect Catalog.probes.calls.size == max_attempts
+}
+
+test "a plan keeps to its caller's max_wait"
+    with Catalog = probe_catalog.throttling_catalog(3, 1m) {
+  expect probe_catalog.plan_fixture(row_of_pads(1), Limits { max_wait: 50s }) fails :throttled
+  expect Catalog.queries.size == 4
 }
