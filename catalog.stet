@@ -66,6 +66,7 @@ pub CatalogError is Shown {
 pub fn read_inventory(limits: Limits = Limits {}) -> Inventory fails CatalogError
     uses Catalog, Pace, Clock, tasks {
   claim never uses Catalog except [ask_for_probes, ask_for_receptacles]
+  claim never uses Pace.end except [ask_for_probes, ask_for_receptacles]
 
   probes = read_pages(limits, cursor => ask_for_probes(cursor, limits))
   receptacles = read_pages(limits, cursor => ask_for_receptacles(cursor, limits))
@@ -116,6 +117,8 @@ fn read_page<Item: Owned>(
 fn ask_for_probes(cursor: Text?, limits: Limits) -> Answer<Probe> fails CatalogError {
   claim before Catalog.probes(_) { last Pace.begin returned :allowed and Pace.end never called }
   claim Catalog.probes.calls.size <= 1
+  claim Catalog.receptacles never called
+  claim ends_only_its_own_turn()
 
   _turn = take_turn(limits.max_wait)
   match Catalog.probes(cursor) {
@@ -130,6 +133,8 @@ fn ask_for_receptacles(cursor: Text?, limits: Limits) -> Answer<Receptacle> fail
   }
 
   claim Catalog.receptacles.calls.size <= 1
+  claim Catalog.probes never called
+  claim ends_only_its_own_turn()
 
   _turn = take_turn(limits.max_wait)
   match Catalog.receptacles(cursor) {

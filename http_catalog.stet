@@ -34,6 +34,8 @@ fn ListedProbe.probe(self) -> Probe {
 
 pub HttpCatalog is Catalog {
   fn probes(self, cursor: Text?) -> Catalog.probes uses Clock, Site, tasks {
+    claim grants.Site.send.calls.size <= 1
+
     path: Href = if cursor is some(after) { "/probes?cursor={after}" } else { "/probes" }
     :ok(@get_page(path, body => {
       page = json.decode<ProbePage>(body)
@@ -42,6 +44,8 @@ pub HttpCatalog is Catalog {
   }
 
   fn receptacles(self, cursor: Text?) -> Catalog.receptacles uses Clock, Site, tasks {
+    claim grants.Site.send.calls.size <= 1
+
     path: Href = if cursor is some(after) { "/receptacles?cursor={after}" } else { "/receptacles" }
     :ok(@get_page(path, body => {
       page = json.decode<ReceptaclePage>(body)

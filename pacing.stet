@@ -51,6 +51,12 @@ internal fn Pacer.pause(edit self, duration: Duration) uses Clock {
 // The right to make one query. The query ends when this is dropped, even if its task is stopped.
 unique type Turn {} cleanup Pace.end()
 
+// Whether a turn was ended once if one was given, and otherwise none was. One end too many would
+// free a turn that another reader still holds, and one too few would use up the rate for good.
+spec fn ends_only_its_own_turn() -> Bool {
+  Pace.end.calls.size == Pace.begin.calls.count(call => call.result is some(:allowed))
+}
+
 // Waits for a turn. It fails as soon as it's clear that none will come within `max_wait`.
 fn take_turn(max_wait: Duration) -> Turn fails CatalogError {
   claim if succeeds { last Pace.begin returned :allowed }

@@ -14,6 +14,12 @@ part pads, parts, choosing, planning, pacing, catalog, http_catalog
 
 must only panic explicitly
 
+// Nothing in the package reaches the supplier but through the two functions that wait for a turn,
+// and only they take turns. This also covers a function that's added later.
+claim never uses Catalog except [ask_for_probes, ask_for_receptacles]
+claim never uses grants.Site except [HttpCatalog.probes, HttpCatalog.receptacles]
+claim never uses Pace.begin except [ask_for_probes, ask_for_receptacles]
+
 // Reads the catalog, and chooses parts for the pads on one side of a board.
 pub fn plan_fixture(pads: [Pad], limits: Limits = Limits {}) -> Plan fails CatalogError
     uses Catalog, Pace, Clock, tasks {
@@ -21,6 +27,7 @@ pub fn plan_fixture(pads: [Pad], limits: Limits = Limits {}) -> Plan fails Catal
   claim read_inventory.calls.size == 1
   claim before read_inventory(given) { given == limits }
   claim if fails CatalogError(problem) { read_inventory failed problem }
+  claim never uses Pace except [read_inventory]
 
   // It plans all of the pads from what it read, so each claim of `Inventory.plan` holds of it.
   claim if succeeds {
