@@ -88,6 +88,28 @@ test "a wait that the catalog asks for also holds for the next reader" {
   expect Catalog.queries[0] - start >= 1m
 }
 
+test "one reader's short wait doesn't cancel the long one that another was given"
+    with Catalog = SlowCatalog { answers: [(100, :throttled(1m)), (200, :unavailable("down"))] } {
+  sim.set_max_delay(0ms)
+  tasks.each_index(2, _ => { _ = read_inventory() })
+  expect Catalog.queries.size == 4 and Catalog.queries[2] - Catalog.queries[0] >= 1m
+}
+
+// An empty catalog. Its first queries for probes get `answers`, each after so many milliseconds.
+shared type SlowCatalog { answers: List<(Int, Answer<Probe>)>, queries: List<MonotonicTime> = [] }
+
+SlowCatalog is Catalog {
+  fn probes(edit self, _cursor: Text?) -> Catalog.probes {
+    @queries.push(Clock.monotonic())
+    if @answers.is_empty() { return :ok(:page(Page { items: [] })) }
+    (delay, answer) = @answers.remove(0)
+    Sim.delay(delay)
+    :ok(answer)
+  }
+
+  fn receptacles(self, _cursor: Text?) -> Catalog.receptacles { :ok(:page(Page { items: [] })) }
+}
+
 test "a page that fails is asked for again, after longer and longer waits" {
   start = Clock.monotonic()
   failure: Catalog.receptacles =

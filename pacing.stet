@@ -16,6 +16,8 @@ pub port type Pacer {
   in_flight: Size = 0,
   paused_until: MonotonicTime = MonotonicTime.distant_past(),
 }
+  // No reader can cancel a wait that another was given.
+  claim every method { @paused_until >= old @paused_until }
 
 // Returns a provider of Pace, for a catalog that allows `queries` in any period of length `per`.
 pub fn stated_rate(queries: Int, per: Duration) -> Pacer uses nothing {
@@ -26,6 +28,8 @@ pub fn stated_rate(queries: Int, per: Duration) -> Pacer uses nothing {
 
 // Counts a new query, or else returns the least time until there can be room for one.
 internal fn Pacer.begin(edit self) -> rate_limit.Decision uses Clock {
+  claim if result is :allowed { last Clock.monotonic returned time and time >= @paused_until }
+
   now = Clock.monotonic()
   if now < @paused_until { return :wait(@paused_until - now) }
 
@@ -45,6 +49,9 @@ internal fn Pacer.end(edit self) uses Clock {
 
 // Gives nobody a turn until `duration` has passed. It never shortens an earlier pause.
 internal fn Pacer.pause(edit self, duration: Duration) uses Clock {
+  claim last Clock.monotonic returned now
+    and @paused_until == max(old @paused_until, now + duration)
+
   @paused_until = max(@paused_until, Clock.monotonic() + duration)
 }
 
