@@ -9,28 +9,84 @@ part of probe_catalog
 // Counts the queries of all tasks and cores. Provide it once, around everything that uses Catalog.
 pub locked port Pace = Pacer
 
-// `ended` counts the queries that are over, and `in_flight` the others.
+// `ended` counts the queries that are over, and `in_flight` the others. `latest` is the latest time
+// that a turn was asked for or ended. `begins` and `ends` are when each turn so far began and
+// ended.
 pub port type Pacer {
   limit: rate_limit.WindowLimit,
   ended: rate_limit.Window = rate_limit.Window.new(),
   in_flight: Size = 0,
   paused_until: MonotonicTime = MonotonicTime.distant_past(),
+  latest: MonotonicTime = MonotonicTime.distant_past(),
+  begins: ProofOnly<List<MonotonicTime>> = proof_only([]),
+  ends: ProofOnly<List<MonotonicTime>> = proof_only([]),
 }
-  // No reader can cancel a wait that another was given.
-  claim every method { @paused_until >= old @paused_until }
+  // The stated rate is kept: no period overlaps more turns than it allows.
+  claim every start: MonotonicTime { turns_during(@begins, @ends, start, @limit.per) <= @limit.n }
+  // The rate stays as it was stated, and no reader can cancel a wait that another was given.
+  claim every method { @limit == old @limit and @paused_until >= old @paused_until }
+  // The real fields agree with the history, and leave room in `ended` for each query in flight.
+  claim @in_flight == @begins.size - @ends.size
+  claim @ended.is_well_formed(@limit) and @ended.last_seen_micros() <= micros_of(@latest)
+  claim @ended.used_at(@limit, micros_of(@latest)) + @in_flight <= @limit.n
+  claim every time: MonotonicTime {
+    if time >= @latest { counts_ends(@ended, @limit, @ends, time) }
+  }
+
+// How many turns overlap the period from `start`: those that began before it was over, less those
+// that had ended before it started.
+spec fn turns_during(
+  begins: [MonotonicTime],
+  ends: [MonotonicTime],
+  start: MonotonicTime,
+  per: Duration,
+) -> Int {
+  begins.count(time => time - start < per) - ends.count(time => time < start)
+}
+
+// How many turns ended less than a period before `now`.
+spec fn recent_ends(ends: [MonotonicTime], now: MonotonicTime, per: Duration) -> Int {
+  ends.count(time => now - time < per)
+}
+
+// Whether the window counts each recent end. One for a high rate may count an end a little longer.
+spec fn counts_ends(
+  window: rate_limit.Window,
+  limit: rate_limit.WindowLimit,
+  ends: [MonotonicTime],
+  now: MonotonicTime,
+) -> Bool {
+  used = window.used_at(limit, micros_of(now))
+  recent = recent_ends(ends, now, limit.per)
+  if limit.n <= limit.exact { used == recent } else { used >= recent }
+}
 
 // Returns a provider of Pace, for a catalog that allows `queries` in any period of length `per`.
 pub fn stated_rate(queries: Int, per: Duration) -> Pacer uses nothing {
   require 1 <= queries <= 0x7fff_ffff, 0s < per <= 366 * 24h
+
+  claim result.limit == rate_limit.WindowLimit { n: queries, per }
+  claim result.begins.is_empty() and result.paused_until == MonotonicTime.distant_past()
 
   Pacer { limit: rate_limit.WindowLimit { n: queries, per } }
 }
 
 // Counts a new query, or else returns the least time until there can be room for one.
 internal fn Pacer.begin(edit self) -> rate_limit.Decision uses Clock {
-  claim if result is :allowed { last Clock.monotonic returned time and time >= @paused_until }
+  // The history has each turn that's given, at the time that the clock showed.
+  claim last Clock.monotonic returned time and @latest == max(old @latest, time)
+  claim @begins == if result is :allowed { old @begins + [@latest] } else { old @begins }
+  claim @ends == old @ends and @paused_until == old @paused_until
+  claim if result is :allowed { @latest >= @paused_until }
 
-  now = Clock.monotonic()
+  // Unless the rate is high, a turn is only put off during a pause or when the rate is used up.
+  claim if @limit.n <= @limit.exact and result is :wait(_) {
+    @latest < @paused_until or @in_flight + recent_ends(@ends, @latest, @limit.per) >= @limit.n
+  }
+
+  now = max(@latest, Clock.monotonic())
+  proof rate_limit.used_never_grows(@ended, @limit, micros_of(@latest), micros_of(now))
+  @latest = now
   if now < @paused_until { return :wait(@paused_until - now) }
 
   if @ended.remaining(@limit, now) <= @in_flight {
@@ -38,21 +94,70 @@ internal fn Pacer.begin(edit self) -> rate_limit.Decision uses Clock {
     return :wait(@ended.time_until_refill(@limit, now))
   }
 
+  prove counts_ends(@ended, @limit, @ends, now)
+  prove every start: MonotonicTime {
+    turns_during(@begins + [now], @ends, start, @limit.per) <= @limit.n
+  } by {
+    one_more_turn_fits(@begins, @ends, now, start, @limit)
+  }
+
   @in_flight += 1
+  @begins = proof_only(@begins + [now])
   :allowed
 }
 
 internal fn Pacer.end(edit self) uses Clock {
+  claim last Clock.monotonic returned time and @latest == max(old @latest, time)
+  claim @ends == old @ends + [@latest] and @begins == old @begins
+
+  now = max(@latest, Clock.monotonic())
+  spec before = @ended
+  proof rate_limit.used_never_grows(@ended, @limit, micros_of(@latest), micros_of(now))
   @in_flight = Size.of(@in_flight - 1) else panic("only a query that began can end")
-  if @ended.try_take(@limit, Clock.monotonic()) is :wait(_) { panic("`begin` kept room for it") }
+  decision = @ended.try_take(@limit, now)
+
+  // A panic here would end the user's whole process, so this shows that it can't happen.
+  prove decision is :allowed
+  if decision is :wait(_) { panic("`begin` kept room for it") }
+
+  proof rate_limit.take_keeps_well_formed(before, @ended, @limit, now, 1)
+  proof rate_limit.take_counts_once(before, @ended, @limit, now, 1, micros_of(now))
+  prove every time: MonotonicTime {
+    if time >= now { counts_ends(@ended, @limit, @ends + [now], time) }
+  } by {
+    rate_limit.take_counts_once(before, @ended, @limit, now, 1, micros_of(time))
+    prove counts_ends(before, @limit, @ends, time)
+  }
+
+  @latest = now
+  @ends = proof_only(@ends + [now])
 }
 
 // Gives nobody a turn until `duration` has passed. It never shortens an earlier pause.
 internal fn Pacer.pause(edit self, duration: Duration) uses Clock {
   claim last Clock.monotonic returned now
     and @paused_until == max(old @paused_until, now + duration)
+  claim @begins == old @begins and @ends == old @ends and @latest == old @latest
 
   @paused_until = max(@paused_until, Clock.monotonic() + duration)
+}
+
+// Any earlier turn that shares a period with one that begins now is still going, or ended recently.
+proof fn one_more_turn_fits(
+  begins: [MonotonicTime],
+  ends: [MonotonicTime],
+  now: MonotonicTime,
+  start: MonotonicTime,
+  limit: rate_limit.WindowLimit,
+) {
+  require turns_during(begins, ends, start, limit.per) <= limit.n
+  require begins.size - ends.size + recent_ends(ends, now, limit.per) < limit.n
+
+  claim turns_during(begins + [now], ends, start, limit.per) <= limit.n
+
+  if now - start < limit.per {
+    prove ends.count(time => time < start) + recent_ends(ends, now, limit.per) >= ends.size
+  }
 }
 
 // The right to make one query. The query ends when this is dropped, even if its task is stopped.

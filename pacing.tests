@@ -1,7 +1,63 @@
+import sim
+
 test "a short pause doesn't cancel a longer one, whichever comes first" {
   var pacer = stated_rate(5, 1s)
   (first, second) = each((1m, 1s), (1s, 1m), (1m, 0s), (1m, -1h))
   pacer.pause(first)
   pacer.pause(second)
   expect pacer.begin() == :wait(1m)
+}
+
+test "the last turn of a high rate is given, and no more" {
+  queries = each(64, 65, 1_000)
+  var pacer = stated_rate(queries, 1m)
+  for _ in 0..queries {
+    expect pacer.begin() == :allowed
+    sim.sleep(10ms)
+    pacer.end()
+  }
+
+  expect pacer.begin() is :wait(_)
+  sim.sleep(1m)
+  for _ in 0..queries { expect pacer.begin() == :allowed }
+  expect pacer.begin() == :wait(1m)
+}
+
+// Times are drawn in whole seconds from a few values, so that they often tie.
+type Seconds = Int where 0 <= it <= 4
+type FewQueries = Int where 1 <= it <= 3
+type PaceStep = begin | end | pause(Seconds) | sleep(Seconds)
+
+test "turns and waits agree with a plain list" (queries: FewQueries, steps: List<PaceStep>) {
+  sim.set_max_delay(0ms)
+  var pacer = stated_rate(queries, 3s)
+  var in_flight = 0, ends = List<MonotonicTime>(), pauses = List<MonotonicTime>()
+  for step in steps {
+    now = Clock.monotonic()
+    match step {
+      :begin => {
+        recent = ends.filter(time => time + 3s > now)
+        expected: rate_limit.Decision = if pauses.max() is some(until) and until > now {
+          :wait(until - now)
+        } else if in_flight + recent.size < queries {
+          :allowed
+        } else {
+          :wait((recent.first() else now) + 3s - now)
+        }
+
+        expect pacer.begin() == expected
+        if expected is :allowed { in_flight += 1 }
+      }
+      :end => if in_flight > 0 {
+        pacer.end()
+        in_flight -= 1
+        ends.push(now)
+      }
+      :pause(seconds) => {
+        pacer.pause(seconds * 1s)
+        pauses.push(now + seconds * 1s)
+      }
+      :sleep(seconds) => sim.sleep(seconds * 1s)
+    }
+  }
 }

@@ -6,7 +6,7 @@ pub module
 import backoff
 import grants
 import json { Json }
-import rate_limit
+import rate_limit { micros_of }
 import tasks
 import web
 
