@@ -20,7 +20,7 @@ pub type Reason =
 // How many of each part to order, by part number.
 pub data Bill { probes: Map<Text, Int> = Map(), receptacles: Map<Text, Int> = Map() }
 
-spec fn suits(probe: Probe, pad: Pad) -> Bool { suitable_tips(pad.finish).has(probe.tip) }
+spec fn suits(probe: Probe, pad: Pad) -> Bool { promised_tips(pad.finish).has(probe.tip) }
 
 spec fn fits_pad(probe: Probe, pad: Pad) -> Bool {
   suits(probe, pad) and probe.tip_diameter < pad.diameter

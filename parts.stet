@@ -38,9 +38,31 @@ pub table suitable_tips(finish: Finish) -> List<TipStyle> {
   :enig or :hard_gold                 => [:dome, :flat]
 }
 
-// A gold pad is never pierced, and a coated one never gets a tip that would only rest on it.
+// README.md's table, which the claims read in place of the code's. Keep the two apart, so that one
+// slip can't change both.
+spec fn promised_tips(finish: Finish) -> [TipStyle] {
+  match finish {
+    :hasl => [:crown, :serrated, :chisel]
+    :lead_free_hasl => [:chisel, :blade, :crown]
+    :osp | :bare_copper => [:blade, :spear, :chisel]
+    :immersion_tin | :immersion_silver => [:crown, :serrated, :dome]
+    :enig | :hard_gold => [:dome, :flat]
+  }
+}
+
+claim every finish: Finish { suitable_tips(finish) == promised_tips(finish) }
+
+// A gold pad is never pierced, thin plating never gets a point or an edge, and a coated, bare or
+// soldered pad never gets a tip that would only rest on it.
 claim every tip in suitable_tips(:enig) + suitable_tips(:hard_gold) { tip is :dome | :flat }
-claim every tip in suitable_tips(:osp) { tip is not :dome | :flat }
+
+claim every tip in suitable_tips(:immersion_tin) + suitable_tips(:immersion_silver) {
+  tip is not :spear | :chisel | :blade
+}
+
+claim every finish in [Finish.osp, :bare_copper, :hasl, :lead_free_hasl] {
+  every tip in suitable_tips(finish) { tip is not :dome | :flat }
+}
 
 // The diameter of the circle that a receptacle needs to itself. It's the least pitch that it fits.
 pub fn Receptacle.footprint(self) -> Mm uses nothing {

@@ -8,6 +8,17 @@ test "every finish has a tip, and none takes an unknown style" {
   expect not tips.is_empty() and not tips.has(:other)
 }
 
+const readme: [u8] = embed "README.md"
+
+test "each finish has the tips that README.md's table gives, in its order" {
+  finish = each(Finish.all)
+  rows = readme.utf8_lossy()
+    .lines()
+    .filter(line => line.starts_with("|") and line.contains("`{finish.name}`"))
+  tips = suitable_tips(finish).map(tip => tip.name).join(", ")
+  expect rows.size == 1 and rows[0].ends_with("` | {tips} |")
+}
+
 test "a part that's listed twice is kept once, as it was listed last" {
   probe = Probe {
     number: "P",
