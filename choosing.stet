@@ -75,6 +75,46 @@ spec fn applies(reason: Reason, inventory: Inventory, pad: Pad, neighbor: Neighb
   }
 }
 
+// Whether `a` comes before `b`, by the widest barrel, the best style in `tips`, the widest tip and
+// then the first part number.
+spec fn is_better_probe(a: Probe, b: Probe, tips: [TipStyle]) -> Bool {
+  if a.barrel_diameter != b.barrel_diameter { return a.barrel_diameter > b.barrel_diameter }
+  if a.tip != b.tip {
+    return (tips.find(a.tip) else tips.size) < (tips.find(b.tip) else tips.size)
+  }
+
+  if a.tip_diameter != b.tip_diameter { return a.tip_diameter > b.tip_diameter }
+  a.number < b.number
+}
+
+// Whether `a` is slimmer than `b` with its clearance, or as slim and has an earlier part number.
+spec fn is_better_receptacle(a: Receptacle, b: Receptacle) -> Bool {
+  extra = a.diameter.units - b.diameter.units + 2 * (a.clearance.units - b.clearance.units)
+  extra < 0 or (extra == 0 and a.number < b.number)
+}
+
+// Whether the chosen parts would lose to this probe and receptacle.
+spec fn loses_to(chosen: Parts, probe: Probe, receptacle: Receptacle, tips: [TipStyle]) -> Bool {
+  is_better_probe(probe, chosen.probe, tips)
+    or (probe.series == chosen.probe.series and is_better_receptacle(receptacle, chosen.receptacle))
+}
+
+spec fn has_none_better_left(
+  inventory: Inventory,
+  chosen: Parts,
+  pad: Pad,
+  neighbor: Neighbor?,
+  bill: Bill,
+) -> Bool {
+  every probe in inventory.probes {
+    every receptacle in inventory.receptacles {
+      if would_do(probe, receptacle, pad, neighbor) and are_left(probe, receptacle, bill) {
+        not loses_to(chosen, probe, receptacle, promised_tips(pad.finish))
+      }
+    }
+  }
+}
+
 // Returns the best parts for a pad, of those that `bill` hasn't used up.
 fn choose(inventory: Inventory, pad: Pad, neighbor: Neighbor?, bill: Bill) -> Parts fails Reason {
   claim if succeeds {
@@ -84,6 +124,7 @@ fn choose(inventory: Inventory, pad: Pad, neighbor: Neighbor?, bill: Bill) -> Pa
       and are_left(result.probe, result.receptacle, bill)
   }
 
+  claim if succeeds { has_none_better_left(inventory, result, pad, neighbor, bill) }
   claim if fails Reason(reason) { applies(reason, inventory, pad, neighbor) }
   claim if fails { has_none_left(inventory, pad, neighbor, bill) }
 
@@ -130,6 +171,16 @@ fn best_in_stock(
       and receptacles.has(parts.receptacle)
       and parts.probe.series == parts.receptacle.series
       and are_left(parts.probe, parts.receptacle, bill)
+  }
+
+  claim if result is some(parts) {
+    every probe in probes {
+      every receptacle in receptacles {
+        if probe.series == receptacle.series and are_left(probe, receptacle, bill) {
+          not loses_to(parts, probe, receptacle, tips)
+        }
+      }
+    }
   }
 
   claim if result is none {

@@ -25,6 +25,18 @@ spec fn is_sound(choice: Choice, inventory: Inventory, pads: [Pad]) -> Bool {
     and would_do(choice.probe, choice.receptacle, choice.pad, nearest_neighbor(pads, choice.index))
 }
 
+spec fn is_best(choice: Choice, inventory: Inventory, pads: [Pad], bill: Bill) -> Bool {
+  parts = Parts { probe: choice.probe, receptacle: choice.receptacle }
+  choice.index < pads.size
+    and has_none_better_left(
+      inventory,
+      parts,
+      choice.pad,
+      nearest_neighbor(pads, choice.index),
+      bill,
+    )
+}
+
 spec fn is_justified(refusal: Unserved, inventory: Inventory, pads: [Pad], bill: Bill) -> Bool {
   refusal.index < pads.size
     and refusal.pad == pads[refusal.index]
@@ -61,8 +73,11 @@ pub fn Inventory.plan(self, pads: [Pad]) -> Plan uses nothing {
 
   claim every choice in result.chosen { choice.probe.tip_diameter < choice.pad.diameter }
   claim every choice in result.chosen { is_sound(choice, self, pads) }
+  claim every choice in result.chosen { is_best(choice, self, pads, result.bill) }
   claim every refusal in result.unserved { is_justified(refusal, self, pads, result.bill) }
   claim every index in 0..pads.size { answers_for(result, index) == 1 }
+  claim result.chosen.map(choice => choice.index).is_sorted()
+  claim result.unserved.map(refusal => refusal.index).is_sorted()
   claim bill_is_exact(result)
   claim is_in_stock(result.bill, self)
 
@@ -72,6 +87,7 @@ pub fn Inventory.plan(self, pads: [Pad]) -> Plan uses nothing {
   var plan = Plan {}
   for done, index in order {
     invariant every choice in plan.chosen { is_sound(choice, self, pads) }
+    invariant every choice in plan.chosen { is_best(choice, self, pads, plan.bill) }
     invariant every refusal in plan.unserved { is_justified(refusal, self, pads, plan.bill) }
     invariant every at in 0..pads.size {
       answers_for(plan, at) == order[..done].count(each => each == at)
