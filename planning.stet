@@ -124,6 +124,13 @@ fn Inventory.serve(self, edit plan: Plan, pads: [Pad], index: Size, neighbor: Ne
   plan.chosen.push(Choice { index, pad, probe, receptacle })
 }
 
+// How many probes would do for the pad, and are in stock with a receptacle that would do.
+spec fn options_for(inventory: Inventory, pad: Pad, neighbor: Neighbor?) -> Int {
+  inventory.probes.count(probe => any receptacle in inventory.receptacles {
+    would_do(probe, receptacle, pad, neighbor) and probe.stock > 0 and receptacle.stock > 0
+  })
+}
+
 // Pads with the fewest options go first, so that others don't use up the only parts that fit them.
 fn Inventory.serving_order(self, pads: [Pad], neighbors: [Neighbor?]) -> List<Int> {
   require neighbors.size == pads.size
@@ -131,12 +138,21 @@ fn Inventory.serving_order(self, pads: [Pad], neighbors: [Neighbor?]) -> List<In
   claim every index in result { 0 <= index < pads.size }
   claim every index in 0..pads.size { result.count(each => each == index) == 1 }
 
+  // Pads with equally many options stay in the order given.
+  claim every later, b in result {
+    every a in result[..later] {
+      (options_for(self, pads[a], neighbors[a]), a) < (options_for(self, pads[b], neighbors[b]), b)
+    }
+  }
+
   options = List.filled_by(pads.size, index => @option_count(pads[index], neighbors[index]))
   List.filled_by(pads.size, index => index).sorted_by(index => options[index])
 }
 
 // How many probes could serve the pad, if no other pad took any.
 fn Inventory.option_count(self, pad: Pad, neighbor: Neighbor?) -> Int {
+  claim result == options_for(self, pad, neighbor)
+
   tips = suitable_tips(pad.finish)
   holders =
     @receptacles.filter(receptacle => receptacle.stock > 0 and has_room(receptacle, neighbor))

@@ -1,3 +1,5 @@
+import random
+
 fn test_pad(name: Str, x: Coordinate, diameter: Diameter = 1, finish: Finish = :enig) -> Pad {
   Pad { name, x, y: 0, diameter, finish }
 }
@@ -53,6 +55,20 @@ test "a pad with other options leaves a scarce part to the pad that needs it" {
     test_pad("solder", 5, finish: :hasl),
   ])
   expect probes_of(plan) == ["tin P100-dome", "solder P100-crown"]
+}
+
+test "a pad with room for only one series gets its scarce parts before a pad that has more room" {
+  sample = sample_inventory(stock: 1)
+  inventory = Inventory(sample.probes, [sample.receptacles[0], sample.receptacles[2]])
+  plan = inventory.plan([
+    test_pad("roomy", 0),
+    test_pad("also roomy", 10),
+    test_pad("tight", 20),
+    test_pad("tiny", 21.27, diameter: 0.3),
+  ])
+
+  expect probes_of(plan) == ["roomy P100-dome", "tight P50-dome"]
+  expect reasons_of(plan) == [("also roomy", :out_of_stock), ("tiny", :pad_too_small(0.4))]
 }
 
 test "a dense board of 2,500 pads is served in full" {
@@ -132,4 +148,78 @@ test "any plan keeps the rules" (
 
 fn radius(receptacle: Receptacle) -> F64 {
   F64(receptacle.diameter.units) / 2.0 + F64(receptacle.clearance.units)
+}
+
+// A slow planner, written from README.md and NOTES.md. It returns each pad's parts, if it gets any.
+fn model_plan(inventory: Inventory, pads: [Pad]) -> List<Parts?> {
+  usable = List.filled_by(pads.size, index => usable_parts(inventory, pads, index))
+  order = List
+    .filled_by(pads.size, index => index)
+    .sorted_by(index => (Set.of(usable[index].map(parts => parts.probe.number)).size, index))
+
+  var given = List<Parts?>.filled(pads.size, none)
+  for index in order {
+    taken = given.filter_map(parts => parts)
+    given[index] = usable[index].first_where(
+      parts => taken.count(other => other.probe == parts.probe) < parts.probe.stock
+        and taken.count(other => other.receptacle == parts.receptacle) < parts.receptacle.stock
+    )
+  }
+
+  given
+}
+
+// Each probe and receptacle in stock that would do for a pad, best first.
+fn usable_parts(inventory: Inventory, pads: [Pad], index: Int) -> List<Parts> {
+  pad = pads[index]
+  tips = suitable_tips(pad.finish)
+  var usable = List<Parts>()
+  for receptacle in inventory.receptacles {
+    pitch = (receptacle.diameter + receptacle.clearance * 2).units
+    crowding = pads.count(
+      other => (other.x - pad.x).units.pow(2) + (other.y - pad.y).units.pow(2) < pitch.pow(2)
+    )
+    if crowding > 1 or receptacle.stock == 0 { continue }  // The pad itself is always counted.
+
+    for probe in inventory.probes {
+      fits = tips.has(probe.tip) and probe.tip_diameter < pad.diameter
+      if fits and probe.series == receptacle.series and probe.stock > 0 {
+        usable.push(Parts { probe, receptacle })
+      }
+    }
+  }
+
+  usable.sorted_by(
+    it => (
+      (-it.probe.barrel_diameter, tips.find(it.probe.tip) else 0, -it.probe.tip_diameter),
+      it.probe.number[..],
+      it.receptacle.diameter + it.receptacle.clearance * 2,
+      it.receptacle.number[..],
+    )
+  )
+}
+
+// These boards are crowded and their stock is short, so that pads compete for parts.
+test "scarce parts go to the same pads as in a slow model" (seed: u32) {
+  var rng = random.new(seed)
+  pads = List.filled_by(12, _ => Pad {
+    name: "TP",
+    x: Mm.units(rng.below(14) * 6_350),
+    y: Mm.units(rng.below(14) * 6_350),
+    diameter: Mm.units(4_000 + rng.below(8) * 1_000),
+    finish: Finish.all[rng.below(8)],
+  })
+
+  sample = sample_inventory()
+  inventory = Inventory(
+    sample.probes.map(probe => Probe { ..probe, stock: rng.below(3) }),
+    sample.receptacles.map(receptacle => Receptacle { ..receptacle, stock: rng.below(5) }),
+  )
+
+  var given = List<Parts?>.filled(pads.size, none)
+  for Choice { index, probe, receptacle, .. } in inventory.plan(pads).chosen {
+    given[index] = Parts { probe, receptacle }
+  }
+
+  expect given == model_plan(inventory, pads)
 }
