@@ -68,18 +68,64 @@ pub fn read_inventory(limits: Limits = Limits {}) -> Inventory fails CatalogErro
   claim never uses Catalog except [ask_for_probes, ask_for_receptacles]
   claim never uses Pace.end except [ask_for_probes, ask_for_receptacles]
 
-  probes = read_pages(limits, cursor => ask_for_probes(cursor, limits))
-  receptacles = read_pages(limits, cursor => ask_for_receptacles(cursor, limits))
+  claim before take_turn(max_wait) { max_wait == limits.max_wait }
+
+  // The inventory is made from both lists, as they were read under the caller's limits.
+  claim if succeeds {
+    last read_pages<Probe>(limits) returned probes
+      and last read_pages<Receptacle>(limits) returned receptacles
+      and result == Inventory(probes, receptacles)
+  }
+
+  // Each query is for the page that's wanted, and the catalog's answer is passed on unchanged.
+  probes = read_pages(limits, cursor => {
+    claim if succeeds {
+      last Catalog.probes(cursor) returned reply
+        and if reply is :ok(answer) { result == answer } else { result is :unavailable(_) }
+    }
+
+    ask_for_probes(cursor, limits)
+  })
+
+  receptacles = read_pages(limits, cursor => {
+    claim if succeeds {
+      last Catalog.receptacles(cursor) returned reply
+        and if reply is :ok(answer) { result == answer } else { result is :unavailable(_) }
+    }
+
+    ask_for_receptacles(cursor, limits)
+  })
+
   Inventory(probes, receptacles)
 }
 
-fn read_pages<Item: Owned>(
+// The items of all the pages that have been read, in order.
+spec fn items_read<Item: Owned + Copy>() -> [Item] {
+  read_page<Item>.calls.flat_map(call => if call.result is some(page) { page.items } else { [] })
+}
+
+// Whether this is the cursor of the page after the last one that was read, or else of the first.
+spec fn is_next<Item: Owned + Copy>(cursor: Text?) -> Bool {
+  (read_page<Item> never called and cursor is none)
+    or (last read_page<Item> returned page and page.next == cursor and cursor is not none)
+}
+
+fn read_pages<Item: Owned + Copy>(
   limits: Limits,
   ask: fn(Text?) -> Answer<Item> fails CatalogError,
 ) -> List<Item> fails CatalogError {
+  // It follows the cursors from the first page to the last, and keeps every item on the way.
+  claim before read_page<Item>(given, cursor, _) { given == limits and is_next<Item>(cursor) }
+  claim read_page<Item>.calls.size <= limits.max_pages
+  claim if succeeds { last read_page<Item> returned page and page.next is none }
+  claim if succeeds { identical(result, items_read<Item>()) }
+
   var items = List<Item>(), cursor: Text? = none, seen = Set<Text>()
-  for _ in 0..limits.max_pages {
-    Page { items: found, next } = read_page(limits, () => ask(cursor))
+  for count in 0..limits.max_pages {
+    invariant is_next<Item>(cursor) and read_page<Item>.calls.size == count
+    invariant identical(items, items_read<Item>())
+
+    Page { items: found, next } = read_page(limits, cursor, ask)
     items.append(found)
     following = next else return items
     if not seen.add(following) { fail :refused("its pages go around in a circle") }
@@ -89,15 +135,32 @@ fn read_pages<Item: Owned>(
   fail :too_many_pages
 }
 
+spec fn has_paused_as_asked<Item: Owned + Copy>() -> Bool {
+  after ask_once<Item> returned :throttled(some(asked)) {
+    any Pace.pause(wait) returned _ { wait >= asked }
+  }
+}
+
 // The waits between attempts are pauses of Pace, so that they hold back other readers too.
-fn read_page<Item: Owned>(
+fn read_page<Item: Owned + Copy>(
   limits: Limits,
-  ask: fn() -> Answer<Item> fails CatalogError,
+  cursor: Text?,
+  ask: fn(Text?) -> Answer<Item> fails CatalogError,
 ) -> Page<Item> fails CatalogError {
+  claim before ask_once<Item>(asked, _) { asked == cursor }
+  claim ask_once<Item>.calls.size <= limits.max_attempts
+  claim if succeeds {
+    last ask_once<Item> returned :page(page) and identical(page, result)
+  }
+
+  // A wait that the catalog asks for starts before the next attempt, and also after the last.
+  claim before ask_once<Item> { has_paused_as_asked<Item>() }
+  claim has_paused_as_asked<Item>()
+
   var problem = CatalogError.throttled
   for attempt in 1..=limits.max_attempts {
     delay = backoff.delay_after(attempt, first_delay, longest_delay)
-    match take ask() {
+    match take ask_once(cursor, ask) {
       :page(page) => return page
       :refused(why) => fail :refused(why)
       :throttled(asked) => {
@@ -112,6 +175,14 @@ fn read_page<Item: Owned>(
   }
 
   fail problem
+}
+
+// Claims can't name a closure's calls, so they name this function's.
+fn ask_once<Item: Owned + Copy>(
+  cursor: Text?,
+  ask: fn(Text?) -> Answer<Item> fails CatalogError,
+) -> Answer<Item> fails CatalogError {
+  ask(cursor)
 }
 
 fn ask_for_probes(cursor: Text?, limits: Limits) -> Answer<Probe> fails CatalogError {

@@ -29,6 +29,20 @@ test "a refusal is a failure, and not a catalog without receptacles" {
   expect Catalog.receptacles.calls.size == 1
 }
 
+test "a later page that can't be read is a failure, and not a shorter list" {
+  Catalog.receptacles.answer_next(:ok(:page(Page { items: [], next: "0" })))
+  (reply, problem): (Catalog.receptacles, CatalogError) = each(
+    (:ok(:refused("gone")), :refused("gone")),
+    (:ok(:unavailable("down")), :unavailable("down")),
+    (:ok(:throttled(none)), :throttled),
+    (:timed_out, :unavailable("no complete answer came in time")),
+    (:cut_short(:ok(:page(Page { items: [] }))), :unavailable("no complete answer came in time")),
+  )
+
+  Catalog.receptacles.answer_next(reply)
+  expect read_inventory(Limits { max_attempts: 1 }) fails problem
+}
+
 test "pages that never end are given up on" {
   expect read_inventory(Limits { max_pages: 3 }) succeeds
   expect read_inventory(Limits { max_pages: 2 }) fails :too_many_pages
@@ -117,6 +131,25 @@ test "a page that fails is asked for again, after longer and longer waits" {
   for _ in 0..4 { Catalog.receptacles.answer_next(failure) }
   expect read_inventory() == sample_inventory()
   expect 15s <= Clock.monotonic() - start < 16s
+}
+
+test "the waits double up to 30 s, even if the catalog asks for less" {
+  failure: Answer<Probe> = each(:unavailable("down"), :throttled(1ms))
+  for _ in 0..7 { Catalog.probes.answer_next(:ok(failure)) }
+  expect read_inventory(Limits { max_attempts: 8 }) succeeds
+  expect Pace.pause.calls.map(call => call.args.duration) == [1s, 2s, 4s, 8s, 16s, 30s, 30s]
+}
+
+test "a query has 30 s" {
+  (delay, tries) = each((29_900, 1), (30_100, 2))
+  with Catalog = SlowCatalog { answers: [(delay, :page(Page { items: [] }))] } {
+    expect read_inventory() succeeds
+    expect Catalog.queries.size == tries
+  }
+}
+
+test "the default limits are those in NOTES.md" {
+  expect Limits {} == Limits { max_attempts: 5, max_wait: 5m, max_pages: 10_000 }
 }
 
 test "a catalog that stays down is a failure" {

@@ -84,6 +84,15 @@ pub type Inventory { pub readonly probes: List<Probe>, pub readonly receptacles:
 // If a number is listed twice, as it can be when a catalog changes between pages, the later listing
 // is kept.
 pub fn Inventory.new(probes: [Probe], receptacles: [Receptacle]) -> Inventory uses nothing {
+  // No part is made up, and no part number is lost.
+  claim every probe in result.probes { probes.has(probe) }
+  claim every receptacle in result.receptacles { receptacles.has(receptacle) }
+
+  claim every listed in probes { result.probes.any(probe => probe.number == listed.number) }
+  claim every listed in receptacles {
+    result.receptacles.any(receptacle => receptacle.number == listed.number)
+  }
+
   Inventory {
     probes: Map.of(probes, probe => (probe.number, probe)).values(),
     receptacles: Map.of(receptacles, receptacle => (receptacle.number, receptacle)).values(),

@@ -27,7 +27,11 @@ pub fn plan_fixture(pads: [Pad], limits: Limits = Limits {}) -> Plan fails Catal
   claim read_inventory.calls.size == 1
   claim before read_inventory(given) { given == limits }
   claim if fails CatalogError(problem) { read_inventory failed problem }
+
+  // The turns come from the caller's Pace, and not from one that the package provides itself.
   claim never uses Pace except [read_inventory]
+  claim before Catalog.probes(_) { last Pace.begin returned :allowed }
+  claim before Catalog.receptacles(_) { last Pace.begin returned :allowed }
 
   // It plans all of the pads from what it read, so each claim of `Inventory.plan` holds of it.
   claim if succeeds {
