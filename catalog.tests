@@ -76,6 +76,15 @@ test "a reader that's canceled stops asking" with Pace = stated_rate(1, 10s) {
   expect Catalog.queries.size == 2
 }
 
+test "a reader that's canceled in a query says so"
+    with Catalog = SlowCatalog { answers: [(20_000, :page(Page { items: [] }))] } {
+  limits = Limits { max_attempts: 1 }
+  expect tasks.cancel_when(
+    () => read_inventory(limits),
+    () => { _ = tasks.sleep(5s) },
+  ) fails :canceled
+}
+
 test "a catalog that enforces its stated rate never has to throttle"
     with Catalog = throttling_catalog(5, 1s) {
   tasks.each_index(10, _ => { _ = read_inventory() })

@@ -1,3 +1,4 @@
+import cores
 import sim
 
 test "a short pause doesn't cancel a longer one, whichever comes first" {
@@ -21,6 +22,33 @@ test "the last turn of a high rate is given, and no more" {
   sim.sleep(1m)
   for _ in 0..queries { expect pacer.begin() == :allowed }
   expect pacer.begin() == :wait(1m)
+}
+
+test "a turn that's exactly max_wait away is waited for" with Pace = stated_rate(1, 10s) {
+  sim.set_max_delay(0ms)
+  _ = take_turn(0s)
+  expect take_turn(9_999ms) fails :throttled
+  expect take_turn(10s) succeeds
+}
+
+test "max_wait covers all of a turn's waits together" with Pace = stated_rate(1, 10s) {
+  start = Clock.monotonic()
+  _held = take_turn(0s)
+  expect take_turn(25s) fails :throttled
+  expect 20s <= Clock.monotonic() - start < 21s
+}
+
+test "readers on several cores share the rate" with Pace = stated_rate(2, 1s) {
+  simulate(only: [], () => {
+    times = cores
+      .map([0, 1, 2, 3, 4], _ => {
+        _turn = take_turn(1m)
+        Clock.monotonic()
+      })
+      .sorted()
+
+    for at in 2..times.size { expect times[at] - times[at - 2] >= 1s }
+  })
 }
 
 // Times are drawn in whole seconds from a few values, so that they often tie.
