@@ -37,6 +37,32 @@ test "pages are followed, and a cursor can't change the address" {
     == ["/probes", "/probes?cursor=a%26b%2Fc", "/receptacles", "/receptacles?cursor=2"]
 }
 
+test "every part of a long page is kept" {
+  numbers = List.filled_by(2_000, at => "N{at}")
+  grants.Site.replies = [
+    page_of(numbers.map(number => dome.replace("P1", number)).join(",")),
+    page_of(numbers.map(number => holder.replace("R1", number)).join(",")),
+  ]
+
+  inventory = read_inventory()
+  expect inventory.probes.map(probe => probe.number) == numbers
+  expect inventory.receptacles.map(receptacle => receptacle.number) == numbers
+}
+
+test "a query goes to the named service, and has 30 s"
+    with grants.Site = StrictSite {}, Catalog = HttpCatalog { service: "acme" } {
+  expect read_inventory() succeeds
+}
+
+type StrictSite {}
+
+StrictSite is grants.Site {
+  fn send(self, service: Str, _path: Str, request: web.Request) -> grants.Site.send {
+    if service != "acme" or request.timeout != 30s { return :ok(:not_sent(:not_granted)) }
+    :ok(web.reply(200, no_parts))
+  }
+}
+
 test "a tip's style is read in any case, and an unknown one is kept as other" {
   (listed, style) = each(("Crown", TipStyle.crown), ("cup", TipStyle.other))
   grants.Site.replies = [page_of(dome.replace("dome", listed)), page_of(holder)]
@@ -59,6 +85,47 @@ test "a receptacle with a missing or impossible size is refused, and nothing is 
   expect grants.Site.sent.size == 2
 }
 
+test "no field of a page or a part has a default" {
+  (list, field) = each(
+    (0, "items"),
+    (0, "number"),
+    (0, "series"),
+    (0, "tip"),
+    (0, "tip_diameter"),
+    (0, "barrel_diameter"),
+    (0, "stock"),
+    (1, "items"),
+    (1, "number"),
+    (1, "series"),
+    (1, "diameter"),
+    (1, "clearance"),
+    (1, "stock"),
+  )
+
+  var bodies = [dome, holder].map(item => `{"items":[` + item + "]}")
+  bodies[list] = bodies[list].replace("\"{field}\":", `"unknown":`)
+  grants.Site.replies = bodies.map(body => web.reply(200, body))
+  expect read_inventory() fails :refused(_)
+  expect grants.Site.sent.size == list + 1
+}
+
+test "only a 200 is a page, and only a 408, a 429 and a 5xx are worth another try" {
+  for status in 200..=599 {
+    grants.Site.replies = [web.reply(u16(status), no_parts)]
+    expected: Answer<Probe> = if status == 200 {
+      :page(Page { items: [] })
+    } else if status == 429 {
+      :throttled(none)
+    } else if status == 408 or status >= 500 {
+      :unavailable("status {status}")
+    } else {
+      :refused("status {status}")
+    }
+
+    expect Catalog.probes(none) == :ok(expected)
+  }
+}
+
 test "an answer that another try wouldn't change is refused at once" {
   grants.Site.replies = [
     each(
@@ -68,6 +135,8 @@ test "an answer that another try wouldn't change is refused at once" {
       web.reply(200, "<html>"),
       web.reply(200, `{}`),
       :not_sent(:not_granted),
+      :invalid("no such address"),
+      :too_large(200, :body),
     ),
   ]
   expect read_inventory() fails :refused(_)
@@ -75,7 +144,16 @@ test "an answer that another try wouldn't change is refused at once" {
 }
 
 test "a passing failure is tried again" {
-  failure = each(web.reply(500), web.reply(503), web.reply(408), web.reply(429), :timed_out)
+  failure = each(
+    web.reply(500),
+    web.reply(503),
+    web.reply(408),
+    web.reply(429),
+    :timed_out,
+    :not_sent(:timed_out),
+    :lost(:no_response),
+    :truncated(200, :ended_early),
+  )
   grants.Site.replies = [failure, page_of(dome), page_of(holder)]
   expect read_inventory().probes.size == 1
 }
@@ -89,6 +167,17 @@ test "Retry-After is waited out" {
   start = Clock.monotonic()
   expect read_inventory() succeeds
   expect 90s <= Clock.monotonic() - start < 91s
+}
+
+test "a Retry-After of days is waited out in full, if the caller allows it" {
+  grants.Site.replies = [
+    web.reply(429, "", [("retry-after", "259200")]),
+    page_of(dome),
+    page_of(holder),
+  ]
+  start = Clock.monotonic()
+  expect read_inventory(Limits { max_wait: 100h }) succeeds
+  expect 72h <= Clock.monotonic() - start < 72h + 1s
 }
 
 test "a Retry-After of years is a failure, and no further query is sent" {
