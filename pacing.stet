@@ -94,7 +94,6 @@ internal fn Pacer.begin(edit self) -> rate_limit.Decision uses Clock {
     return :wait(@ended.time_until_refill(@limit, now))
   }
 
-  prove counts_ends(@ended, @limit, @ends, now)
   prove every start: MonotonicTime {
     turns_during(@begins + [now], @ends, start, @limit.per) <= @limit.n
   } by {
@@ -126,7 +125,6 @@ internal fn Pacer.end(edit self) uses Clock {
     if time >= now { counts_ends(@ended, @limit, @ends + [now], time) }
   } by {
     rate_limit.take_counts_once(before, @ended, @limit, now, 1, micros_of(time))
-    prove counts_ends(before, @limit, @ends, time)
   }
 
   @latest = now
@@ -154,10 +152,6 @@ proof fn one_more_turn_fits(
   require begins.size - ends.size + recent_ends(ends, now, limit.per) < limit.n
 
   claim turns_during(begins + [now], ends, start, limit.per) <= limit.n
-
-  if now - start < limit.per {
-    prove ends.count(time => time < start) + recent_ends(ends, now, limit.per) >= ends.size
-  }
 }
 
 // The right to make one query. The query ends when this is dropped, even if its task is stopped.
