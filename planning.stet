@@ -176,7 +176,27 @@ proof fn sound_choices_are_apart(a: Choice, b: Choice, inventory: Inventory, pad
   prove squared_pitch(b.pad, a.pad) == distance
   first = a.receptacle.diameter.units + 2 * a.receptacle.clearance.units
   second = b.receptacle.diameter.units + 2 * b.receptacle.clearance.units
-  prove square(first) <= distance
-  prove square(second) <= distance
-  prove square(first + second) <= 4 * distance
+  fits_each_distance(a.receptacle, pads, a.index, b.index)
+  fits_each_distance(b.receptacle, pads, b.index, a.index)
+  halves_fit(first, second, distance)
+}
+
+// A receptacle that fits the pitch to the nearest pad also fits the distance to any other.
+proof fn fits_each_distance(receptacle: Receptacle, pads: [Pad], index: Size, other: Size) {
+  require index < pads.size, other < pads.size, other != index
+  require fits_pitch(receptacle, nearest_neighbor(pads, index))
+
+  claim square(receptacle.diameter.units + 2 * receptacle.clearance.units)
+    <= squared_pitch(pads[index], pads[other])
+
+  if nearest_neighbor(pads, index) is some(nearest) {
+    // Without this step, the proof needs a long search.
+    prove square(nearest.pitch.units) <= squared_pitch(pads[index], pads[other])
+  }
+}
+
+proof fn halves_fit(first: Int, second: Int, distance: Int) {
+  require square(first) <= distance, square(second) <= distance
+
+  claim square(first + second) <= 4 * distance
 }
