@@ -173,11 +173,10 @@ proof fn sound_choices_are_apart(a: Choice, b: Choice, inventory: Inventory, pad
 
   if a.index == b.index { return }
   distance = squared_pitch(a.pad, b.pad)
-  prove squared_pitch(b.pad, a.pad) == distance
   first = a.receptacle.diameter.units + 2 * a.receptacle.clearance.units
   second = b.receptacle.diameter.units + 2 * b.receptacle.clearance.units
   fits_each_distance(a.receptacle, pads, a.index, b.index)
-  fits_each_distance(b.receptacle, pads, b.index, a.index)
+  fits_each_distance(b.receptacle, pads, b.index, a.index)  // The same holds from the other side.
   halves_fit(first, second, distance)
 }
 
