@@ -24,6 +24,6 @@
 - Pads with the fewest options get their parts first, and equal ones go in the order given. When stock is short, some other sharing might serve more pads.
 - After the barrel and the tip's style, ties go to the wider tip and then the first part number. The probe gets the slimmest receptacle that's left for it.
 - Planning reserves and orders nothing, so two plans may count on the same stock.
-- A query counts against the rate from when it's sent until one period after it ends. Other processes' queries aren't counted.
+- A query counts against the rate from when it's sent until one period after it ends. At a rate above 64 queries, that may be longer by a 64th of the period and 1 ms. Other processes' queries aren't counted.
 - A query has 30 s. After one that's throttled or fails, all readers wait 1 s, doubling up to 30 s, or as long as the catalog asks if that's longer. By default, a page gets 5 tries, a try waits up to 5 minutes for its turn, and each list may have 10,000 pages.
 - Over HTTP, a 408, a 429, a 5xx and a failed connection are tried again. Any other status but 200 is a refusal.

@@ -89,17 +89,38 @@ test "it's throttled" with probe_catalog, Catalog = probe_catalog.throttling_cat
 `Catalog.sell_out(number)` empties one part's stock, and `FakeCatalog { inventory }` lists parts of your own. probe_catalog.fakes describes the sample parts.
 
 ## What's proved
-For any pads, and whatever parts were read from the catalog:
+`plan_fixture` reads the catalog once, under your `Limits`, and plans all of your pads from what it read. It fails only if the reading does.
+
+**A plan,** for any pads and whatever parts were read:
 - No two chosen receptacles overlap, counting each one's drilling clearance.
-- Every chosen tip is narrower than its pad, and is one that the table above gives for its finish.
+- Every chosen tip is narrower than its pad, and is one that the table above gives for its finish. The proofs read their own copy of that table, and a test compares it with this page.
 - Every chosen probe and receptacle is one that was read, and the two are of the same series.
-- Each pad gets exactly one probe or one reason, and the reason is true. A pad is only unserved if no parts that would do are left once the bill is taken out of the stock.
+- Each pad gets exactly one probe or one reason, and the reason is true. Both lists are in the order of the pads.
+- Once the bill is taken out of the stock, no parts are left that would do for an unserved pad, and none that would be better for a served one.
 - The bill's quantities are those of the chosen parts, and none is more than the listed stock.
-- The package only queries the catalog while it holds a turn from `Pace`, and makes one query in a turn.
+- The order for serving pads has those with the fewest options first, and equal ones as they were given. That scarce parts are then handed out in that order is only tested, against a slow model.
+
+**The rate:**
+- The package only queries the catalog while it holds a turn, and makes one query in a turn. `HttpCatalog` sends at most one request for a query.
+- `plan_fixture` takes its turns from your `Pace`, and ends each one once.
+- No period of the stated length overlaps more turns from one `Pace` than the stated rate allows, however long each lasts.
+- A wait that the catalog asks for starts a pause at least that long, before the reader tries again or gives up. No reader gets a turn during a pause, and no pause is ever shortened.
+- At a rate of up to 64 queries in a period, `Pace` only puts a turn off during a pause or when the rate is used up.
+
+So the catalog gets queries within its rate if each arrives during its turn. One that has timed out or been canceled, and reaches the supplier afterward, can arrive above the rate. So can those of a second `Pace`, or of a provider of your own that retries.
+
+**Reading the catalog:**
+- A read only succeeds if it has followed the cursors of both lists from the first page to the last. Every part number on those pages is then in the inventory, and each part there is one that they listed.
+- It reads at most `max_pages` pages of each list, and asks for each at most `max_attempts` times.
+
+These start at the answers of the port `Catalog`. The proofs also take the claims of Stet's own library as given, including those of its rate limiter.
 
 ## What's only tested
-- That `Pace` keeps its turns within the stated rate. The tests have many readers at once, lost and slow queries, and a real HTTP server. A query that has timed out, and reaches the supplier afterward, can arrive above the rate.
-- That every page is read and every part kept, or else the call fails. That includes the JSON, the retries and Retry-After.
-- That the best of the parts that would do is chosen, and that the results are in the order of the pads.
+- That `HttpCatalog` turns a response into the right answer: the JSON, the cursors, each status and Retry-After.
+- That a read succeeds when the catalog answers, and which error it gives otherwise. That includes the retries, their doubling waits, `max_wait` and canceling.
+- How long `Pace` has a reader wait, and that a rate above 64 can be used in full.
+- That a reader that panics gives its turn back, and that queries really arrive within the rate. The tests have many readers at once, several cores, lost and slow queries, and a real HTTP server.
+- That a part number that's listed twice counts as its later listing.
+- The fakes.
 
-Sizes are checked at run time, as a pad is made or a part is read. The table of tips is this package's own judgment, so compare it with your supplier's advice.
+Sizes are checked at run time, as a pad is made or a part is read, and so are the arguments of `stated_rate`. The table of tips is this package's own judgment, so compare it with your supplier's advice.
