@@ -70,7 +70,8 @@ pub fn read_inventory(limits: Limits = Limits {}) -> Inventory fails CatalogErro
 
   claim before take_turn(max_wait) { max_wait == limits.max_wait }
 
-  // The inventory is made from both lists, as they were read under the caller's limits.
+  // The inventory is made from both lists, each read once under the caller's limits.
+  claim read_pages<Probe>.calls.size <= 1 and read_pages<Receptacle>.calls.size <= 1
   claim if succeeds {
     last read_pages<Probe>(limits) returned probes
       and last read_pages<Receptacle>(limits) returned receptacles
