@@ -223,3 +223,11 @@ test "scarce parts go to the same pads as in a slow model" (seed: u32) {
 
   expect given == model_plan(inventory, pads)
 }
+
+test "a probe that's listed in a series whose receptacles it can't enter isn't chosen" {
+  sample = sample_inventory()
+  misfiled = Probe { ..sample.probes[6], number: "misfiled", barrel_diameter: 2.36 }
+  inventory = Inventory(sample.probes + [misfiled], sample.receptacles)
+  expect probes_of(inventory.plan([test_pad("A", 0), test_pad("B", 1.27)]))
+    == ["A P50-dome", "B P50-dome"]
+}
