@@ -17,6 +17,14 @@ spec fn overlap(a: Choice, b: Choice) -> Bool {
   4 * squared_pitch(a.pad, b.pad) < square(diameters + 2 * clearances)
 }
 
+// Whether the barrel is no wider than its receptacle, nor than the pitch to the nearest pad.
+spec fn barrel_fits(choice: Choice, pads: [Pad]) -> Bool {
+  barrel = choice.probe.barrel_diameter
+  choice.index < pads.size
+    and barrel <= choice.receptacle.diameter
+    and if nearest_neighbor(pads, choice.index) is some(nearest) { barrel <= nearest.pitch }
+}
+
 spec fn is_sound(choice: Choice, inventory: Inventory, pads: [Pad]) -> Bool {
   choice.index < pads.size
     and choice.pad == pads[choice.index]
@@ -72,6 +80,7 @@ pub fn Inventory.plan(self, pads: [Pad]) -> Plan uses nothing {
   }
 
   claim every choice in result.chosen { choice.probe.tip_diameter < choice.pad.diameter }
+  claim every choice in result.chosen { barrel_fits(choice, pads) }
   claim every choice in result.chosen { is_sound(choice, self, pads) }
   claim every choice in result.chosen { is_best(choice, self, pads, result.bill) }
   claim every refusal in result.unserved { is_justified(refusal, self, pads, result.bill) }

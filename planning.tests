@@ -137,6 +137,7 @@ test "any plan keeps the rules" (
 
   for at, a in plan.chosen {
     expect a.probe.tip_diameter < a.pad.diameter and a.probe.series == a.receptacle.series
+    expect a.probe.barrel_diameter <= a.receptacle.diameter
     expect plan.chosen.count(b => b.probe == a.probe) <= a.probe.stock
     expect plan.chosen.count(b => b.receptacle == a.receptacle) <= a.receptacle.stock
     for b in plan.chosen[..at] {
