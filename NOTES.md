@@ -10,7 +10,7 @@
 1. No two of my receptacles overlap, counting the catalog's drilling clearance.
 2. Every tip is narrower than its pad, and suits the pad's finish.
 3. Each of my pads gets exactly one probe or one reason, and the reason is true.
-4. Every probe goes into the receptacle that comes with it.
+4. Every probe goes into the receptacle that comes with it, and its barrel fits the pitch.
 5. The bill of materials lists exactly the chosen parts, and never more than the supplier has.
 6. The catalog is never queried faster than its stated rate.
 7. A catalog that couldn't be read in full never passes for one that lacks parts.

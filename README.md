@@ -46,7 +46,7 @@ demo/main.stet is a longer example. To run it against the sample catalog:
     tmp/demo
 
 ## How parts are chosen
-A probe will do if its tip suits the finish and is narrower than the pad, and a receptacle of its series fits the pitch to the nearest pad, with its clearance on both sides. Of those in stock, the widest barrel wins, and then the best tip.
+A probe will do if its tip suits the finish and is narrower than the pad, and a receptacle of its series is at least as wide as its barrel and fits the pitch to the nearest pad, with its clearance on both sides. Of those in stock, the widest barrel wins, and then the best tip.
 
 | Finish | Tips, best first |
 |-|-|
@@ -94,7 +94,7 @@ test "it's throttled" with probe_catalog, Catalog = probe_catalog.throttling_cat
 **A plan,** for any pads and whatever parts were read:
 - No two chosen receptacles overlap, counting each one's drilling clearance.
 - Every chosen tip is narrower than its pad, and is one that the table above gives for its finish. The proofs read their own copy of that table, and a test compares it with this page.
-- Every chosen probe and receptacle is one that was read, and the two are of the same series.
+- Every chosen probe and receptacle is one that was read, and the two are of the same series. The barrel is no wider than its receptacle, or than the pitch to the nearest pad.
 - Each pad gets exactly one probe or one reason, and the reason is true. Both lists are in the order of the pads.
 - Once the bill is taken out of the stock, no parts are left that would do for an unserved pad, and none that would be better for a served one.
 - The bill's quantities are those of the chosen parts, and none is more than the listed stock.

@@ -34,8 +34,12 @@ spec fn fits_pitch(receptacle: Receptacle, neighbor: Neighbor?) -> Bool {
   }
 }
 
+spec fn holds(receptacle: Receptacle, probe: Probe) -> Bool {
+  receptacle.series == probe.series and probe.barrel_diameter <= receptacle.diameter
+}
+
 spec fn would_do(probe: Probe, receptacle: Receptacle, pad: Pad, neighbor: Neighbor?) -> Bool {
-  fits_pad(probe, pad) and receptacle.series == probe.series and fits_pitch(receptacle, neighbor)
+  fits_pad(probe, pad) and holds(receptacle, probe) and fits_pitch(receptacle, neighbor)
 }
 
 spec fn are_left(probe: Probe, receptacle: Receptacle, bill: Bill) -> Bool {
@@ -96,7 +100,7 @@ spec fn is_better_receptacle(a: Receptacle, b: Receptacle) -> Bool {
 // Whether the chosen parts would lose to this probe and receptacle.
 spec fn loses_to(chosen: Parts, probe: Probe, receptacle: Receptacle, tips: [TipStyle]) -> Bool {
   is_better_probe(probe, chosen.probe, tips)
-    or (probe.series == chosen.probe.series and is_better_receptacle(receptacle, chosen.receptacle))
+    or (holds(receptacle, chosen.probe) and is_better_receptacle(receptacle, chosen.receptacle))
 }
 
 spec fn has_none_better_left(
@@ -134,22 +138,10 @@ fn choose(inventory: Inventory, pad: Pad, neighbor: Neighbor?, bill: Bill) -> Pa
   if narrowest.tip_diameter >= pad.diameter { fail :pad_too_small(narrowest.tip_diameter) }
 
   probes = suitable.filter(probe => probe.tip_diameter < pad.diameter)
-  series = Set.of(probes.map(probe => probe.series))
-  holders = inventory.receptacles.filter(receptacle => series.has(receptacle.series))
-  if holders.is_empty() { fail :no_receptacle }
-  prove every holder in holders {
-    any probe in probes { probe.series == holder.series }
-  }
+  if not holds_any(inventory.receptacles, probes) { fail :no_receptacle }
 
-  prove every holder in holders {
-    any probe in inventory.probes { would_do(probe, holder, pad, none) }
-  }
-
-  prove lists_parts(inventory, pad, none)
-
-  fitting = holders.filter(receptacle => has_room(receptacle, neighbor))
-  if neighbor is some(nearest) and fitting.is_empty() { fail :too_close(nearest) }
-  prove holders.has(fitting[0]) and fits_pitch(fitting[0], neighbor)
+  fitting = inventory.receptacles.filter(receptacle => has_room(receptacle, neighbor))
+  if neighbor is some(nearest) and not holds_any(fitting, probes) { fail :too_close(nearest) }
 
   best_in_stock(probes, fitting, tips, bill) else fail :out_of_stock
 }
@@ -157,6 +149,33 @@ fn choose(inventory: Inventory, pad: Pad, neighbor: Neighbor?, bill: Bill) -> Pa
 fn has_room(receptacle: Receptacle, neighbor: Neighbor?) -> Bool {
   nearest = neighbor else return true
   receptacle.footprint() <= nearest.pitch
+}
+
+fn holds_any(receptacles: [Receptacle], probes: [Probe]) -> Bool {
+  widest = widest_by_series(receptacles)
+  probes.any(probe => is_held(probe, widest))
+}
+
+// The diameter of each series' widest receptacle, which saves trying every probe in each of them.
+fn widest_by_series(receptacles: [Receptacle]) -> Map<Text, Mm> {
+  claim every probe: Probe {
+    is_held(probe, result) == any receptacle in receptacles { holds(receptacle, probe) }
+  }
+
+  var widest = Map<Text, Mm>()
+  for done, Receptacle { series, diameter, .. } in receptacles {
+    invariant every probe: Probe {
+      is_held(probe, widest) == any receptacle in receptacles[..done] { holds(receptacle, probe) }
+    }
+
+    widest[series] = max(widest.get(series) else diameter, diameter)
+  }
+
+  widest
+}
+
+fn is_held(probe: Probe, widest: Map<Text, Mm>) -> Bool {
+  widest.get(probe.series) is some(diameter) and probe.barrel_diameter <= diameter
 }
 
 // Returns the best probe that's left, in the slimmest receptacle that's left for it.
@@ -169,14 +188,14 @@ fn best_in_stock(
   claim if result is some(parts) {
     probes.has(parts.probe)
       and receptacles.has(parts.receptacle)
-      and parts.probe.series == parts.receptacle.series
+      and holds(parts.receptacle, parts.probe)
       and are_left(parts.probe, parts.receptacle, bill)
   }
 
   claim if result is some(parts) {
     every probe in probes {
       every receptacle in receptacles {
-        if probe.series == receptacle.series and are_left(probe, receptacle, bill) {
+        if holds(receptacle, probe) and are_left(probe, receptacle, bill) {
           not loses_to(parts, probe, receptacle, tips)
         }
       }
@@ -186,7 +205,7 @@ fn best_in_stock(
   claim if result is none {
     every probe in probes {
       every receptacle in receptacles {
-        probe.series != receptacle.series or not are_left(probe, receptacle, bill)
+        not holds(receptacle, probe) or not are_left(probe, receptacle, bill)
       }
     }
   }
@@ -194,13 +213,15 @@ fn best_in_stock(
   holders = receptacles.filter(
     receptacle => has_left(bill.receptacles, receptacle.number, receptacle.stock)
   )
-  series = Set.of(holders.map(receptacle => receptacle.series))
+  widest = widest_by_series(holders)
   available = probes.filter(
-    probe => series.has(probe.series) and has_left(bill.probes, probe.number, probe.stock)
+    probe => is_held(probe, widest) and has_left(bill.probes, probe.number, probe.stock)
   )
   probe = try available.min_by(each => rank(each, tips))
 
-  matching = holders.filter(receptacle => receptacle.series == probe.series)
+  matching = holders.filter(
+    receptacle => receptacle.series == probe.series and probe.barrel_diameter <= receptacle.diameter
+  )
   receptacle = try matching.min_by(each => (each.footprint(), each.number[..]))
   Parts { probe, receptacle }
 }

@@ -44,6 +44,15 @@ test "a catalog may lack the tip or the receptacle" {
   expect numbers(only_wide, pad_of(0.8)) fails :no_receptacle
 }
 
+test "a barrel needs a receptacle that's at least as wide" {
+  probe = sample_inventory().probes[0]
+  wide = Receptacle { number: "wide", series: "100", diameter: 1.37, clearance: 0.1, stock: 1 }
+  slim = Receptacle { ..wide, number: "slim", diameter: 1.3699 }
+  expect numbers(Inventory([probe], [wide, slim]), pad_of(1)) == "P100-dome wide"
+  expect numbers(Inventory([probe], [wide, slim]), pad_of(1), 1.5699) fails :too_close(_)
+  expect numbers(Inventory([probe], [slim]), pad_of(1)) fails :no_receptacle
+}
+
 test "a part that's used up gives way to the next tip, and then to the next barrel" {
   inventory = sample_inventory(stock: 2)
   var bill = Bill {}

@@ -8,7 +8,7 @@ pub type TipStyle = spear | chisel | blade | crown | serrated | dome | flat | ot
 pub type PartNumber = Text where not it.is_empty()
 pub type Clearance = Mm where 0 <= it <= 100_000
 
-// A probe goes into any receptacle of its own `series`.
+// A probe goes into any receptacle of its own `series` that's at least as wide as its barrel.
 pub data Probe {
   number: PartNumber,
   series: Text,

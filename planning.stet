@@ -165,12 +165,12 @@ fn Inventory.option_count(self, pad: Pad, neighbor: Neighbor?) -> Int {
   tips = suitable_tips(pad.finish)
   holders =
     @receptacles.filter(receptacle => receptacle.stock > 0 and has_room(receptacle, neighbor))
-  series = Set.of(holders.map(receptacle => receptacle.series))
+  widest = widest_by_series(holders)
   @probes.count(
     probe => probe.stock > 0
       and tips.has(probe.tip)
       and probe.tip_diameter < pad.diameter
-      and series.has(probe.series)
+      and is_held(probe, widest)
   )
 }
 

@@ -184,9 +184,8 @@ fn usable_parts(inventory: Inventory, pads: [Pad], index: Int) -> List<Parts> {
 
     for probe in inventory.probes {
       fits = tips.has(probe.tip) and probe.tip_diameter < pad.diameter
-      if fits and probe.series == receptacle.series and probe.stock > 0 {
-        usable.push(Parts { probe, receptacle })
-      }
+      enters = probe.series == receptacle.series and probe.barrel_diameter <= receptacle.diameter
+      if fits and enters and probe.stock > 0 { usable.push(Parts { probe, receptacle }) }
     }
   }
 
