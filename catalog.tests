@@ -111,6 +111,13 @@ test "a wait that the catalog asks for also holds for the next reader" {
   expect Catalog.queries[0] - start >= 1m
 }
 
+test "a wait that the catalog asks for holds, even if its query was interrupted" {
+  start = Clock.monotonic()
+  Catalog.probes.answer_next(:cut_short(:ok(:throttled(1m))))
+  expect read_inventory() succeeds
+  expect Catalog.queries[0] - start >= 1m
+}
+
 test "one reader's short wait doesn't cancel the long one that another was given"
     with Catalog = SlowCatalog { answers: [(100, :throttled(1m)), (200, :unavailable("down"))] } {
   sim.set_max_delay(0ms)

@@ -169,6 +169,29 @@ test "Retry-After is waited out" {
   expect 90s <= Clock.monotonic() - start < 91s
 }
 
+test "a gateway's Retry-After is waited out" {
+  grants.Site.replies = [
+    web.reply(502, "", [("retry-after", "90")]),
+    page_of(dome),
+    page_of(holder),
+  ]
+  start = Clock.monotonic()
+  expect read_inventory() succeeds
+  expect 90s <= Clock.monotonic() - start < 91s
+}
+
+test "a Retry-After that's a date is waited out, though the catalog's clock is behind ours" {
+  headers = [
+    ("date", "Mon, 01 Jan 1990 10:00:00 GMT"),
+    ("retry-after", "Mon, 01 Jan 1990 10:01:30 GMT"),
+  ]
+
+  grants.Site.replies = [web.reply(429, "", headers), page_of(dome), page_of(holder)]
+  start = Clock.monotonic()
+  expect read_inventory() succeeds
+  expect 90s <= Clock.monotonic() - start < 91s
+}
+
 test "a Retry-After of days is waited out in full, if the caller allows it" {
   grants.Site.replies = [
     web.reply(429, "", [("retry-after", "259200")]),
