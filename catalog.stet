@@ -79,10 +79,14 @@ pub fn read_inventory(limits: Limits = Limits {}) -> Inventory fails CatalogErro
   }
 
   // Each query is for the page that's wanted, and the catalog's answer is passed on unchanged.
+  // An interrupted answer may be incomplete, but a wait that it asks for still counts.
   probes = read_pages(limits, cursor => {
     claim if succeeds {
-      last Catalog.probes(cursor) returned reply
-        and if reply is :ok(answer) { result == answer } else { result is :unavailable(_) }
+      last Catalog.probes(cursor) returned reply and match reply {
+        :ok(answer) => result == answer
+        :cut_short(:ok(:throttled(asked))) => result == :throttled(asked)
+        else => result is :unavailable(_)
+      }
     }
 
     ask_for_probes(cursor, limits)
@@ -90,8 +94,11 @@ pub fn read_inventory(limits: Limits = Limits {}) -> Inventory fails CatalogErro
 
   receptacles = read_pages(limits, cursor => {
     claim if succeeds {
-      last Catalog.receptacles(cursor) returned reply
-        and if reply is :ok(answer) { result == answer } else { result is :unavailable(_) }
+      last Catalog.receptacles(cursor) returned reply and match reply {
+        :ok(answer) => result == answer
+        :cut_short(:ok(:throttled(asked))) => result == :throttled(asked)
+        else => result is :unavailable(_)
+      }
     }
 
     ask_for_receptacles(cursor, limits)

@@ -1,3 +1,5 @@
+import time
+
 with grants.Site = grants.FakeSite {}, Catalog = HttpCatalog {}, Pace = stated_rate(5, 1s)
 
 const no_parts = `{"items":[]}`
@@ -190,6 +192,28 @@ test "a Retry-After that's a date is waited out, though the catalog's clock is b
   start = Clock.monotonic()
   expect read_inventory() succeeds
   expect 90s <= Clock.monotonic() - start < 91s
+}
+
+type ServerError = u16 where 500 <= it <= 599
+
+test "any Retry-After is passed on, whatever its status, its form and the catalog's clock" (
+  server_error: ServerError,
+  seconds: u16,
+  skew_seconds: i16,
+) {
+  wait = Duration.from_seconds(seconds)
+  their_time = Clock.now() + Duration.from_seconds(skew_seconds)
+  value: Text = each("{seconds}", time.format_http(their_time + wait))
+  date = time.format_http(their_time)
+  status: u16 = each(408, 429, server_error)
+  grants.Site.replies = [web.reply(status, "", [("date", date), ("retry-after", value)])]
+  expect Catalog.probes(none) == :ok(:throttled(wait))
+}
+
+test "a date with no Date header beside it is measured by our clock" {
+  until = time.format_http(Clock.now() + 90s)
+  grants.Site.replies = [web.reply(429, "", [("retry-after", until)])]
+  expect Catalog.probes(none) is :ok(:throttled(some(wait))) and 89s <= wait <= 90s
 }
 
 test "a Retry-After of days is waited out in full, if the caller allows it" {
