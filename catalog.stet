@@ -202,6 +202,7 @@ fn ask_for_probes(cursor: Text?, limits: Limits) -> Answer<Probe> fails CatalogE
   _turn = take_turn(limits.max_wait)
   match Catalog.probes(cursor) {
     :ok(answer) => answer
+    :cut_short(:ok(:throttled(asked))) => :throttled(asked)
     :timed_out | :canceled | :malformed | :cut_short(_) => no_answer()
   }
 }
@@ -218,6 +219,7 @@ fn ask_for_receptacles(cursor: Text?, limits: Limits) -> Answer<Receptacle> fail
   _turn = take_turn(limits.max_wait)
   match Catalog.receptacles(cursor) {
     :ok(answer) => answer
+    :cut_short(:ok(:throttled(asked))) => :throttled(asked)
     :timed_out | :canceled | :malformed | :cut_short(_) => no_answer()
   }
 }

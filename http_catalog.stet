@@ -64,14 +64,21 @@ fn HttpCatalog.get_page<Item: Owned>(
     return if is_lasting(sent) { :refused(sent.describe()) } else { :unavailable(sent.describe()) }
   }
 
-  asked_wait = response.retry_after(Clock.now(), limit: forever)
+  asked = asked_wait(response)
   match response.status {
     200 => :page(decode(response.body) catch e { return :refused("{e}") })
-    429 => :throttled(asked_wait)
-    503 if asked_wait is not none => :throttled(asked_wait)
+    429 => :throttled(asked)
+    408 | 500..=599 if asked is not none => :throttled(asked)
     408 | 500..=599 => :unavailable("status {response.status}")
     else => :refused("status {response.status}")
   }
+}
+
+// A Retry-After that's a date is by the catalog's clock, which needn't agree with ours.
+fn asked_wait(response: web.Response) -> Duration? {
+  now = Clock.now()
+  sent_at = time.parse_http(response.header("date") else "", now) else now
+  response.retry_after(sent_at, limit: forever)
 }
 
 // Whether sending the same request again would end in the same way.

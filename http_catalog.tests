@@ -1,5 +1,3 @@
-import time
-
 with grants.Site = grants.FakeSite {}, Catalog = HttpCatalog {}, Pace = stated_rate(5, 1s)
 
 const no_parts = `{"items":[]}`

@@ -8,6 +8,7 @@ import grants
 import json { Json }
 import rate_limit { micros_of }
 import tasks
+import time
 import web
 
 part pads, parts, choosing, planning, pacing, catalog, http_catalog
