@@ -158,6 +158,26 @@ test "a passing failure is tried again" {
   expect read_inventory().probes.size == 1
 }
 
+// A 200 from a server that gives no length, and ends the body by closing the connection.
+fn reply_without_length(body: Str) -> web.SendResult {
+  :response(web.Response { status: 200, body: copy body.bytes, maybe_truncated: true })
+}
+
+test "a page with no length is asked for again if it broke off" {
+  grants.Site.replies = [reply_without_length(`{"items":[{"num`), page_of(dome), page_of(holder)]
+  expect read_inventory().probes.size == 1
+}
+
+test "a 503 is tried again, even if its body is too large" {
+  grants.Site.replies = [:too_large(503, :body), page_of(dome), page_of(holder)]
+  expect read_inventory().probes.size == 1
+}
+
+test "a 401 is refused at once, even if its body broke off" {
+  grants.Site.replies = [:truncated(401, :ended_early), page_of(dome), page_of(holder)]
+  expect read_inventory() fails :refused("status 401")
+}
+
 test "Retry-After is waited out" {
   grants.Site.replies = [
     web.reply(each(429, 503), "", [("retry-after", "90")]),
