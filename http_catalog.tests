@@ -163,6 +163,33 @@ fn reply_without_length(body: Str) -> web.SendResult {
   :response(web.Response { status: 200, body: copy body.bytes, maybe_truncated: true })
 }
 
+test "a page that breaks off anywhere is worth another try, and a whole one is read or refused" {
+  body = `{"items":[` + dome + `],"next":"2"}`
+  for size in 0..body.size {
+    grants.Site.replies = [reply_without_length(body[..size])]
+    expect Catalog.probes(none) is :ok(:unavailable(_))
+  }
+
+  grants.Site.replies = [reply_without_length(body), reply_without_length(body.replace("0.9", "0"))]
+  expect Catalog.probes(none) is :ok(:page(_))
+  expect Catalog.probes(none) is :ok(:refused(_))
+}
+
+test "every status but 200 means the same, whatever happens to its body" {
+  for number in 201..=599 {
+    status = u16(number)
+    grants.Site.replies = [
+      web.reply(status),
+      :truncated(status, :ended_early),
+      :too_large(status, :body),
+      :too_large(status, :headers),
+    ]
+
+    whole = Catalog.probes(none)
+    for _ in 0..3 { expect Catalog.probes(none) == whole }
+  }
+}
+
 test "a page with no length is asked for again if it broke off" {
   grants.Site.replies = [reply_without_length(`{"items":[{"num`), page_of(dome), page_of(holder)]
   expect read_inventory().probes.size == 1
