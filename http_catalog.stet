@@ -60,17 +60,33 @@ fn HttpCatalog.get_page<Item: Owned>(
   decode: fn([u8]) -> Page<Item> fails json.Error,
 ) -> Answer<Item> {
   sent = grants.SiteClient { service: @service, timeout: query_timeout }.send(path, web.Request {})
+  if sent.status() is some(status) and status != 200 {
+    return answer_to_error(
+      status,
+      if sent is :response(response) { asked_wait(response) } else { none },
+    )
+  }
+
   :response(response) = sent else {
     return if is_lasting(sent) { :refused(sent.describe()) } else { :unavailable(sent.describe()) }
   }
 
-  asked = asked_wait(response)
-  match response.status {
-    200 => :page(decode(response.body) catch e { return :refused("{e}") })
+  page = decode(response.body) catch e {
+    // If a body has no length, only its JSON shows that the connection broke before its end.
+    may_have_broken_off = response.maybe_truncated and e.cause is :not_json
+    return if may_have_broken_off { :unavailable("{e}") } else { :refused("{e}") }
+  }
+
+  :page(page)
+}
+
+// The status decides, even if the body beside it is damaged.
+fn answer_to_error<Item: Owned>(status: u16, asked: Duration?) -> Answer<Item> {
+  match status {
     429 => :throttled(asked)
     408 | 500..=599 if asked is not none => :throttled(asked)
-    408 | 500..=599 => :unavailable("status {response.status}")
-    else => :refused("status {response.status}")
+    408 | 500..=599 => :unavailable("status {status}")
+    else => :refused("status {status}")
   }
 }
 
