@@ -174,6 +174,11 @@ test "a catalog that stays down is a failure" {
   expect Catalog.probes.calls.size == 5
 }
 
+test "a catalog that's down is reported as down, even if max_wait ends the tries" {
+  for _ in 0..5 { Catalog.probes.answer_next(:ok(:unavailable("down"))) }
+  expect read_inventory(Limits { max_wait: 5s }) fails :unavailable("down")
+}
+
 fn read_three_at_once() {
   tasks.each_index(3, _ => {
     inventory = read_inventory(Limits { max_attempts: 2 }) catch _ { return }
