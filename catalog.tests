@@ -179,6 +179,31 @@ test "a catalog that's down is reported as down, even if max_wait ends the tries
   expect read_inventory(Limits { max_wait: 5s }) fails :unavailable("down")
 }
 
+type FewAttempts = Int where 1 <= it <= 8
+
+test "a read that gives up says what its last try met, whichever limit ends it" (
+  max_attempts: FewAttempts,
+  wait_seconds: u8,
+  throttled_tries: u8,
+) {
+  problems = List<CatalogError>.filled_by(max_attempts, at => {
+    if (throttled_tries >> at) % 2 == 1 { :throttled } else { :unavailable("down {at}") }
+  })
+
+  for problem in problems {
+    Catalog.probes.answer_next(
+      :ok(if problem is :unavailable(why) { :unavailable(why) } else { :throttled(none) })
+    )
+  }
+
+  _ = read_inventory(Limits { max_attempts, max_wait: wait_seconds % 40 * 1s }) catch reported {
+    expect reported == problems[Catalog.probes.calls.size - 1]
+    return
+  }
+
+  panic("every try failed")
+}
+
 fn read_three_at_once() {
   tasks.each_index(3, _ => {
     inventory = read_inventory(Limits { max_attempts: 2 }) catch _ { return }
