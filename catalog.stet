@@ -168,7 +168,10 @@ fn read_page<Item: Owned + Copy>(
   var problem = CatalogError.throttled
   for attempt in 1..=limits.max_attempts {
     delay = backoff.delay_after(attempt, first_delay, longest_delay)
-    match take ask_once(cursor, ask) {
+
+    // If no turn comes within max_wait, the cause is whatever made the last try fail.
+    answer = ask_once(cursor, ask) catch :throttled { fail problem }
+    match take answer {
       :page(page) => return page
       :refused(why) => fail :refused(why)
       :throttled(asked) => {

@@ -175,7 +175,7 @@ test "a catalog that stays down is a failure" {
 }
 
 test "a catalog that's down is reported as down, even if max_wait ends the tries" {
-  for _ in 0..5 { Catalog.probes.answer_next(:ok(:unavailable("down"))) }
+  for _ in 0..4 { Catalog.probes.answer_next(:ok(:unavailable("down"))) }
   expect read_inventory(Limits { max_wait: 5s }) fails :unavailable("down")
 }
 
