@@ -221,6 +221,22 @@ test "whatever is lost or slow, queries arrive within the rate" with Pace = stat
   expect Catalog.most_queries_in(1s) <= 2
 }
 
+test "a query that arrives after it has timed out doesn't crowd its retry"
+    with Pace = stated_rate(1, 1s) {
+  _ = simulate(replay: "late_request(Catalog.probes, 1, 1500ms)", () => read_inventory())
+  expect Catalog.queries.size == 5 and Catalog.most_queries_in(1s) == 1
+}
+
+test "a query that arrives after it was canceled doesn't crowd the next reader"
+    with Pace = stated_rate(1, 1s) {
+  simulate(replay: "late_request(Catalog.probes, 1, 500ms)", () => {
+    expect tasks.limit_waits(100ms, () => read_inventory()) fails :canceled
+    expect read_inventory() succeeds
+  })
+
+  expect Catalog.queries.size == 5 and Catalog.most_queries_in(1s) == 1
+}
+
 test "a reader that's stopped in a query doesn't keep its turn" with Pace = stated_rate(1, 1s) {
   sim.allow_panics(1)
   expect tasks.isolated(() => {
