@@ -198,6 +198,10 @@ fn ask_once<Item: Owned + Copy>(
 
 fn ask_for_probes(cursor: Text?, limits: Limits) -> Answer<Probe> fails CatalogError {
   claim before Catalog.probes(_) { last Pace.begin returned :allowed and Pace.end never called }
+  claim before Pace.end() {
+    last Catalog.probes returned :ok(_) | :cut_short(:ok(:throttled(_)))
+  }
+
   claim Catalog.probes.calls.size <= 1
   claim Catalog.receptacles never called
   claim ends_only_its_own_turn()
@@ -213,6 +217,10 @@ fn ask_for_probes(cursor: Text?, limits: Limits) -> Answer<Probe> fails CatalogE
 fn ask_for_receptacles(cursor: Text?, limits: Limits) -> Answer<Receptacle> fails CatalogError {
   claim before Catalog.receptacles(_) {
     last Pace.begin returned :allowed and Pace.end never called
+  }
+
+  claim before Pace.end() {
+    last Catalog.receptacles returned :ok(_) | :cut_short(:ok(:throttled(_)))
   }
 
   claim Catalog.receptacles.calls.size <= 1

@@ -215,10 +215,20 @@ test "whatever is lost or late, readers get the whole catalog or fail" {
   simulate(() => read_three_at_once())
 }
 
-// No client can know when a query will arrive once it has timed out, so that fault is left out.
-test "whatever is lost or slow, queries arrive within the rate" with Pace = stated_rate(2, 1s) {
-  simulate(except: [:late_request], () => read_three_at_once())
+test "whatever is lost, slow or late, queries arrive within the rate"
+    with Pace = stated_rate(2, 1s) {
+  simulate(() => read_three_at_once())
   expect Catalog.most_queries_in(1s) <= 2
+}
+
+test "whenever a reader is canceled, queries arrive within the rate"
+    with Pace = stated_rate(1, 1s) {
+  simulate(() => {
+    tasks.limit_waits(500ms * Sim.below(8), () => read_three_at_once())
+    read_three_at_once()
+  })
+
+  expect Catalog.most_queries_in(1s) <= 1
 }
 
 test "a query that arrives after it has timed out doesn't crowd its retry"

@@ -205,6 +205,23 @@ test "a 401 is refused at once, even if its body broke off" {
   expect read_inventory() fails :refused("status 401")
 }
 
+test "a request that may still be on its way keeps its turn, and no other does"
+    with Pace = stated_rate(1, 1s) {
+  (failure, wait): (web.SendResult, Duration) = each(
+    (:lost(:no_response), 31s),
+    (:timed_out, 31s),
+    (:canceled(none), 31s),
+    (:not_sent(:timed_out), 1s),
+    (:truncated(200, :ended_early), 1s),
+    (web.reply(504), 1s),
+  )
+
+  grants.Site.replies = [failure, page_of(dome), page_of(holder)]
+  start = Clock.monotonic()
+  expect read_inventory() succeeds
+  expect wait + 1s <= Clock.monotonic() - start < wait + 2s
+}
+
 test "Retry-After is waited out" {
   grants.Site.replies = [
     web.reply(each(429, 503), "", [("retry-after", "90")]),
