@@ -4,6 +4,7 @@
 - **How is the drilling clearance counted?** Here it's a ring around each receptacle, so the board between two holes is at least the sum of their clearances. If a supplier means the whole wall between two holes, this errs on the safe side.
 - **Should a pad get room that its neighbor doesn't use?** Here it doesn't. A receptacle has to fit the pitch to the nearest pad, even if that pad gets a slimmer receptacle or none. So two pads that are too close are both refused, and the engineer chooses which to drop.
 - **Where does the catalog state its rate?** Here the caller copies it from the supplier's terms, since asking the catalog for it would already be a query.
+- **How late can a query reach the supplier?** No client can know, once it has timed out, been canceled or lost its connection. Here it's taken to be 30 s. A longer time is safer, but holds up the next query for that long when the rate has no other room.
 - **What API does the supplier have?** The spec names none, so `HttpCatalog` speaks a small one of our own, which README.md gives.
 
 ## Rules that must always hold
@@ -24,7 +25,7 @@
 - Pads with the fewest options get their parts first, and equal ones go in the order given. When stock is short, some other sharing might serve more pads.
 - After the barrel and the tip's style, ties go to the wider tip and then the first part number. The probe gets the slimmest receptacle that's left for it.
 - Planning reserves and orders nothing, so two plans may count on the same stock.
-- A query counts against the rate from when it's sent until one period after it ends. At a rate above 64 queries, that may be longer by a 64th of the period and 1 ms. Other processes' queries aren't counted.
+- A query counts against the rate from when it's sent until one period after it ends. One that got no answer ends 30 s after it's given up on, since it may still be on its way. At a rate above 64 queries, that may be longer by a 64th of the period and 1 ms. Other processes' queries aren't counted.
 - A query has 30 s. After one that's throttled or fails, all readers wait 1 s, doubling up to 30 s, or as long as the catalog asks if that's longer. By default, a page gets 5 tries, a try waits up to 5 minutes for its turn, and each list may have 10,000 pages.
 - A read that gives up reports what its last try at that page met, or `throttled` if it got no turn for a first try.
 - Over HTTP, a 408, a 429, a 5xx and a failed connection are tried again. Any other status but 200 is a refusal. One of those statuses with a Retry-After counts as throttling, and a date there is measured from the response's Date header, if it has one.

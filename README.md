@@ -66,7 +66,7 @@ Planning 10,000 pads from 5,000 probes takes about 3 seconds. The time grows wit
     {"items": [{"number": "P50-dome", "series": "50", "tip": "dome", "tip_diameter": 0.4, "barrel_diameter": 0.78, "stock": 500}], "next": "2"}
     {"items": [{"number": "R50", "series": "50", "diameter": 0.97, "clearance": 0.15, "stock": 500}]}
 
-For a supplier with another API, write your own provider of the port `Catalog`, which has two operations.
+For a supplier with another API, write your own provider of the port `Catalog`, which has two operations. Have it answer `lost` for a request that was sent and got no response, since that may still arrive.
 
 ## Testing your tool
 A test that says `with probe_catalog` gets a well-stocked `FakeCatalog` and a `Pace`. Its waits take no real time.
@@ -102,12 +102,12 @@ test "it's throttled" with probe_catalog, Catalog = probe_catalog.throttling_cat
 
 **The rate:**
 - The package only queries the catalog while it holds a turn, and makes one query in a turn. `HttpCatalog` sends at most one request for a query.
-- `plan_fixture` takes its turns from your `Pace`, and ends each one once.
+- `plan_fixture` takes its turns from your `Pace`, and gives each one back once. A query that timed out, was canceled or was `lost` keeps its turn for 30 s more.
 - No period of the stated length overlaps more turns from one `Pace` than the stated rate allows, however long each lasts.
 - A wait that the catalog asks for starts a pause at least that long, before the reader tries again or gives up. No reader gets a turn during a pause, and no pause is ever shortened.
 - At a rate of up to 64 queries in a period, `Pace` only puts a turn off during a pause or when the rate is used up.
 
-So the catalog gets queries within its rate if each arrives during its turn. One that has timed out or been canceled, and reaches the supplier afterward, can arrive above the rate. So can those of a second `Pace`, or of a provider of your own that retries.
+So the catalog gets queries within its rate if each arrives during its turn. One that reaches the supplier more than 30 s after it was given up on can arrive above the rate. So can those of a second `Pace`, or of a provider of your own that retries.
 
 **Reading the catalog:**
 - A read only succeeds if it has followed the cursors of both lists from the first page to the last. Every part number on those pages is then in the inventory, and each part there is one that they listed.
@@ -116,10 +116,10 @@ So the catalog gets queries within its rate if each arrives during its turn. One
 These start at the answers of the port `Catalog`. The proofs also take the claims of Stet's own library as given, including those of its rate limiter.
 
 ## What's only tested
-- That `HttpCatalog` turns a response into the right answer: the JSON, the cursors, each status and Retry-After.
+- That `HttpCatalog` turns a response into the right answer: the JSON, the cursors, each status, Retry-After and which requests are `lost`.
 - That a read succeeds when the catalog answers, and which error it gives otherwise. That includes the retries, their doubling waits, `max_wait` and canceling.
 - How long `Pace` has a reader wait, and that a rate above 64 can be used in full.
-- That a reader that panics gives its turn back, and that queries really arrive within the rate. The tests have many readers at once, several cores, lost and slow queries, and a real HTTP server.
+- That a reader that panics gives its turn back, and that queries really arrive within the rate. The tests have many readers at once, several cores, lost, slow and late queries, and a real HTTP server.
 - That a part number that's listed twice counts as its later listing.
 - The fakes.
 

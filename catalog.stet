@@ -15,8 +15,10 @@ pub type Answer<Item: Owned> =
   | page(Page<Item>)
   // There were too many queries. This holds how long the catalog asks for, if it says.
   | throttled(Duration?)
-  // The query failed, and might work later.
+  // The query failed, and might work later. The catalog has had it already, or never will.
   | unavailable(Text)
+  // The query was sent and got no answer, so it may still reach the catalog.
+  | lost(Text)
   // Asking again wouldn't help, as with a wrong key or an answer that makes no sense.
   | refused(Text)
 
@@ -66,7 +68,7 @@ pub CatalogError is Shown {
 pub fn read_inventory(limits: Limits = Limits {}) -> Inventory fails CatalogError
     uses Catalog, Pace, Clock, tasks {
   claim never uses Catalog except [ask_for_probes, ask_for_receptacles]
-  claim never uses Pace.end except [ask_for_probes, ask_for_receptacles]
+  claim never uses Pace.abandon except [ask_for_probes, ask_for_receptacles]
 
   claim before take_turn(max_wait) { max_wait == limits.max_wait }
 
@@ -85,7 +87,7 @@ pub fn read_inventory(limits: Limits = Limits {}) -> Inventory fails CatalogErro
       last Catalog.probes(cursor) returned reply and match reply {
         :ok(answer) => result == answer
         :cut_short(:ok(:throttled(asked))) => result == :throttled(asked)
-        else => result is :unavailable(_)
+        else => result is :lost(_)
       }
     }
 
@@ -97,7 +99,7 @@ pub fn read_inventory(limits: Limits = Limits {}) -> Inventory fails CatalogErro
       last Catalog.receptacles(cursor) returned reply and match reply {
         :ok(answer) => result == answer
         :cut_short(:ok(:throttled(asked))) => result == :throttled(asked)
-        else => result is :unavailable(_)
+        else => result is :lost(_)
       }
     }
 
@@ -178,7 +180,7 @@ fn read_page<Item: Owned + Copy>(
         Pace.pause(max(delay, asked else 0s))
         problem = :throttled
       }
-      :unavailable(why) => {
+      :unavailable(why) | :lost(why) => {
         Pace.pause(delay)
         problem = :unavailable(why)
       }
@@ -197,45 +199,60 @@ fn ask_once<Item: Owned + Copy>(
 }
 
 fn ask_for_probes(cursor: Text?, limits: Limits) -> Answer<Probe> fails CatalogError {
-  claim before Catalog.probes(_) { last Pace.begin returned :allowed and Pace.end never called }
-  claim before Pace.end() {
-    last Catalog.probes returned :ok(_) | :cut_short(:ok(:throttled(_)))
-  }
-
+  claim before Catalog.probes(_) { holds_a_turn() }
   claim Catalog.probes.calls.size <= 1
   claim Catalog.receptacles never called
   claim ends_only_its_own_turn()
 
-  _turn = take_turn(limits.max_wait)
-  match Catalog.probes(cursor) {
-    :ok(answer) => answer
+  // A query that may still be on its way is abandoned, and not ended.
+  claim before Pace.end() {
+    last Catalog.probes returned reply
+      and if reply is :ok(answer) {
+        answer is not :lost(_)
+      } else {
+        reply is :cut_short(:ok(:throttled(_)))
+      }
+  }
+
+  turn = take_turn(limits.max_wait)
+  answer: Answer<Probe> = match Catalog.probes(cursor) {
+    :ok(whole) => whole
     :cut_short(:ok(:throttled(asked))) => :throttled(asked)
     :timed_out | :canceled | :malformed | :cut_short(_) => no_answer()
   }
+
+  if answer is not :lost(_) { turn.end() }
+  answer
 }
 
 fn ask_for_receptacles(cursor: Text?, limits: Limits) -> Answer<Receptacle> fails CatalogError {
-  claim before Catalog.receptacles(_) {
-    last Pace.begin returned :allowed and Pace.end never called
-  }
-
-  claim before Pace.end() {
-    last Catalog.receptacles returned :ok(_) | :cut_short(:ok(:throttled(_)))
-  }
-
+  claim before Catalog.receptacles(_) { holds_a_turn() }
   claim Catalog.receptacles.calls.size <= 1
   claim Catalog.probes never called
   claim ends_only_its_own_turn()
 
-  _turn = take_turn(limits.max_wait)
-  match Catalog.receptacles(cursor) {
-    :ok(answer) => answer
+  // A query that may still be on its way is abandoned, and not ended.
+  claim before Pace.end() {
+    last Catalog.receptacles returned reply
+      and if reply is :ok(answer) {
+        answer is not :lost(_)
+      } else {
+        reply is :cut_short(:ok(:throttled(_)))
+      }
+  }
+
+  turn = take_turn(limits.max_wait)
+  answer: Answer<Receptacle> = match Catalog.receptacles(cursor) {
+    :ok(whole) => whole
     :cut_short(:ok(:throttled(asked))) => :throttled(asked)
     :timed_out | :canceled | :malformed | :cut_short(_) => no_answer()
   }
+
+  if answer is not :lost(_) { turn.end() }
+  answer
 }
 
 fn no_answer<Item: Owned>() -> Answer<Item> fails CatalogError {
   if tasks.is_canceled() { fail :canceled }
-  :unavailable("no complete answer came in time")
+  :lost("no complete answer came in time")
 }

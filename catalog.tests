@@ -34,6 +34,7 @@ test "a later page that can't be read is a failure, and not a shorter list" {
   (reply, problem): (Catalog.receptacles, CatalogError) = each(
     (:ok(:refused("gone")), :refused("gone")),
     (:ok(:unavailable("down")), :unavailable("down")),
+    (:ok(:lost("reset")), :unavailable("reset")),
     (:ok(:throttled(none)), :throttled),
     (:timed_out, :unavailable("no complete answer came in time")),
     (:cut_short(:ok(:page(Page { items: [] }))), :unavailable("no complete answer came in time")),

@@ -67,9 +67,7 @@ fn HttpCatalog.get_page<Item: Owned>(
     )
   }
 
-  :response(response) = sent else {
-    return if is_lasting(sent) { :refused(sent.describe()) } else { :unavailable(sent.describe()) }
-  }
+  :response(response) = sent else return answer_to_failure(sent)
 
   page = decode(response.body) catch e {
     // If a body has no length, only its JSON shows that the connection broke before its end.
@@ -97,11 +95,12 @@ fn asked_wait(response: web.Response) -> Duration? {
   response.retry_after(sent_at, limit: forever)
 }
 
-// Whether sending the same request again would end in the same way.
-fn is_lasting(sent: web.SendResult) -> Bool {
+fn answer_to_failure<Item: Owned>(sent: web.SendResult) -> Answer<Item> {
+  why = sent.describe()
   match sent {
-    :not_sent(why) => why.is_lasting()
-    :invalid(_) | :too_large(_, _) => true
-    :response(_) | :truncated(_, _) | :lost(_) | :timed_out | :canceled(_) => false
+    :not_sent(cause) => if cause.is_lasting() { :refused(why) } else { :unavailable(why) }
+    :invalid(_) | :too_large(_, _) => :refused(why)
+    :response(_) | :truncated(_, _) => :unavailable(why)
+    :lost(_) | :timed_out | :canceled(_) => :lost(why)
   }
 }

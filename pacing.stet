@@ -3,19 +3,26 @@
 // The catalog counts a query when it arrives, which may be at any time until it's answered. So a
 // query counts here from when it's sent until a whole period after it ends. `rate_limit.Limiter`
 // counts from the sending, and would let a delayed query arrive among later ones.
+//
+// A query that got no answer may still be on its way, so it only ends some time after it's
+// abandoned.
 
 part of probe_catalog
+
+// How long an abandoned query may still take to reach the catalog.
+const late_arrival = 30s
 
 // Counts the queries of all tasks and cores. Provide it once, around everything that uses Catalog.
 pub locked port Pace = Pacer
 
-// `ended` counts the queries that are over, and `in_flight` the others. `latest` is the latest time
-// that a turn was asked for or ended. `begins` and `ends` are when each turn so far began and
-// ended.
+// `ended` counts the queries that were answered, and `in_flight` those that a reader is waiting
+// for. `abandoned` is when each of the others ends. `latest` is the latest time that a turn was
+// asked for or ended. `begins` and `ends` are when each turn so far began and ended, or will end.
 pub port type Pacer {
   limit: rate_limit.WindowLimit,
   ended: rate_limit.Window = rate_limit.Window.new(),
   in_flight: Size = 0,
+  abandoned: List<MonotonicTime> = [],
   paused_until: MonotonicTime = MonotonicTime.distant_past(),
   latest: MonotonicTime = MonotonicTime.distant_past(),
   begins: ProofOnly<List<MonotonicTime>> = proof_only([]),
@@ -30,7 +37,7 @@ pub port type Pacer {
   claim @ended.is_well_formed(@limit) and @ended.last_seen_micros() <= micros_of(@latest)
   claim @ended.used_at(@limit, micros_of(@latest)) + @in_flight <= @limit.n
   claim every time: MonotonicTime {
-    if time >= @latest { counts_ends(@ended, @limit, @ends, time) }
+    if time >= @latest { counts_ends(@ended, @abandoned, @limit, @ends, time) }
   }
 
 // How many turns overlap the period from `start`: those that began before it was over, less those
@@ -44,19 +51,20 @@ spec fn turns_during(
   begins.count(time => time - start < per) - ends.count(time => time < start)
 }
 
-// How many turns ended less than a period before `now`.
+// How many turns ended less than a period before `now`, or end later.
 spec fn recent_ends(ends: [MonotonicTime], now: MonotonicTime, per: Duration) -> Int {
   ends.count(time => now - time < per)
 }
 
-// Whether the window counts each recent end. One for a high rate may count an end a little longer.
+// Whether each recent end is counted. The window for a high rate may count one a little longer.
 spec fn counts_ends(
   window: rate_limit.Window,
+  abandoned: [MonotonicTime],
   limit: rate_limit.WindowLimit,
   ends: [MonotonicTime],
   now: MonotonicTime,
 ) -> Bool {
-  used = window.used_at(limit, micros_of(now))
+  used = window.used_at(limit, micros_of(now)) + recent_ends(abandoned, now, limit.per)
   recent = recent_ends(ends, now, limit.per)
   if limit.n <= limit.exact { used == recent } else { used >= recent }
 }
@@ -89,9 +97,9 @@ internal fn Pacer.begin(edit self) -> rate_limit.Decision uses Clock {
   @latest = now
   if now < @paused_until { return :wait(@paused_until - now) }
 
-  if @ended.remaining(@limit, now) <= @in_flight {
-    if @ended.is_idle(@limit, now) { return :wait(@limit.per) }
-    return :wait(@ended.time_until_refill(@limit, now))
+  @abandoned.retain(end => now - end < @limit.per)
+  if @ended.remaining(@limit, now) <= @in_flight + @abandoned.size {
+    return :wait(@time_until_room(now))
   }
 
   prove every start: MonotonicTime {
@@ -105,6 +113,14 @@ internal fn Pacer.begin(edit self) -> rate_limit.Decision uses Clock {
   :allowed
 }
 
+// The least time until one of the queries that are counted now no longer is.
+fn Pacer.time_until_room(self, now: MonotonicTime) -> Duration {
+  is_idle = @ended.is_idle(@limit, now)
+  wait = if is_idle { @limit.per } else { @ended.time_until_refill(@limit, now) }
+  if @abandoned.min() is some(end) { min(wait, end + @limit.per - now) } else { wait }
+}
+
+// Ends a query that the catalog has answered, or that was never sent.
 internal fn Pacer.end(edit self) uses Clock {
   claim last Clock.monotonic returned time and @latest == max(old @latest, time)
   claim @ends == old @ends + [@latest] and @begins == old @begins
@@ -122,13 +138,25 @@ internal fn Pacer.end(edit self) uses Clock {
   proof rate_limit.take_keeps_well_formed(before, @ended, @limit, now, 1)
   proof rate_limit.take_counts_once(before, @ended, @limit, now, 1, micros_of(now))
   prove every time: MonotonicTime {
-    if time >= now { counts_ends(@ended, @limit, @ends + [now], time) }
+    if time >= now { counts_ends(@ended, @abandoned, @limit, @ends + [now], time) }
   } by {
     rate_limit.take_counts_once(before, @ended, @limit, now, 1, micros_of(time))
   }
 
   @latest = now
   @ends = proof_only(@ends + [now])
+}
+
+// Gives up on a query that got no answer.
+internal fn Pacer.abandon(edit self) uses Clock {
+  claim last Clock.monotonic returned now
+    and @ends == old @ends + [max(@latest, now) + late_arrival]
+  claim @begins == old @begins
+
+  end = max(@latest, Clock.monotonic()) + late_arrival
+  @in_flight = Size.of(@in_flight - 1) else panic("only a query that began can be abandoned")
+  @abandoned.push(end)
+  @ends = proof_only(@ends + [end])
 }
 
 // Gives nobody a turn until `duration` has passed. It never shortens an earlier pause.
@@ -154,13 +182,23 @@ proof fn one_more_turn_fits(
   claim turns_during(begins + [now], ends, start, limit.per) <= limit.n
 }
 
-// The right to make one query. The query ends when this is dropped, even if its task is stopped.
-unique type Turn {} cleanup Pace.end()
+// The right to make one query. Dropping it abandons the query, as when its task is stopped.
+unique type Turn {} cleanup Pace.abandon()
 
-// Whether a turn was ended once if one was given, and otherwise none was. One end too many would
-// free a turn that another reader still holds, and one too few would use up the rate for good.
+fn Turn.end(take self) {
+  Pace.end()
+  @cancel_cleanup()
+}
+
+spec fn holds_a_turn() -> Bool {
+  last Pace.begin returned :allowed and Pace.end never called and Pace.abandon never called
+}
+
+// Whether a turn was given back once if one was given, and otherwise none was. Once too often would
+// free a turn that another reader still holds, and never would use up the rate for good.
 spec fn ends_only_its_own_turn() -> Bool {
-  Pace.end.calls.size == Pace.begin.calls.count(call => call.result is some(:allowed))
+  Pace.end.calls.size + Pace.abandon.calls.size
+    == Pace.begin.calls.count(call => call.result is some(:allowed))
 }
 
 // Waits for a turn. It fails as soon as it's clear that none will come within `max_wait`.

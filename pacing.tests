@@ -26,7 +26,7 @@ test "the last turn of a high rate is given, and no more" {
 
 test "a turn that's exactly max_wait away is waited for" with Pace = stated_rate(1, 10s) {
   sim.set_max_delay(0ms)
-  _ = take_turn(0s)
+  take_turn(0s).end()
   expect take_turn(9_999ms) fails :throttled
   expect take_turn(10s) succeeds
 }
@@ -42,8 +42,10 @@ test "readers on several cores share the rate" with Pace = stated_rate(2, 1s) {
   simulate(only: [], () => {
     times = cores
       .map([0, 1, 2, 3, 4], _ => {
-        _turn = take_turn(1m)
-        Clock.monotonic()
+        turn = take_turn(1m)
+        began = Clock.monotonic()
+        turn.end()
+        began
       })
       .sorted()
 
@@ -54,7 +56,7 @@ test "readers on several cores share the rate" with Pace = stated_rate(2, 1s) {
 // Times are drawn in whole seconds from a few values, so that they often tie.
 type Seconds = Int where 0 <= it <= 4
 type FewQueries = Int where 1 <= it <= 3
-type PaceStep = begin | end | pause(Seconds) | sleep(Seconds)
+type PaceStep = begin | end | abandon | pause(Seconds) | sleep(Seconds) | long_sleep
 
 test "turns and waits agree with a plain list" (queries: FewQueries, steps: List<PaceStep>) {
   sim.set_max_delay(0ms)
@@ -70,7 +72,7 @@ test "turns and waits agree with a plain list" (queries: FewQueries, steps: List
         } else if in_flight + recent.size < queries {
           :allowed
         } else {
-          :wait((recent.first() else now) + 3s - now)
+          :wait(min(recent.min() else now, now) + 3s - now)
         }
 
         expect pacer.begin() == expected
@@ -81,11 +83,17 @@ test "turns and waits agree with a plain list" (queries: FewQueries, steps: List
         in_flight -= 1
         ends.push(now)
       }
+      :abandon => if in_flight > 0 {
+        pacer.abandon()
+        in_flight -= 1
+        ends.push(now + 30s)
+      }
       :pause(seconds) => {
         pacer.pause(seconds * 1s)
         pauses.push(now + seconds * 1s)
       }
       :sleep(seconds) => sim.sleep(seconds * 1s)
+      :long_sleep => sim.sleep(29s)
     }
   }
 }

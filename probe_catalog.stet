@@ -20,6 +20,7 @@ must only panic explicitly
 claim never uses Catalog except [ask_for_probes, ask_for_receptacles]
 claim never uses grants.Site except [HttpCatalog.probes, HttpCatalog.receptacles]
 claim never uses Pace.begin except [ask_for_probes, ask_for_receptacles]
+claim never uses Pace.end except [ask_for_probes, ask_for_receptacles]
 
 // Reads the catalog, and chooses parts for the pads on one side of a board.
 pub fn plan_fixture(pads: [Pad], limits: Limits = Limits {}) -> Plan fails CatalogError
