@@ -66,6 +66,14 @@ test "readers that run at the same time, or one after another, share the rate" {
   expect Clock.monotonic() - start < 13s
 }
 
+test "a reader of a long catalog doesn't keep another from ever getting a turn"
+    with Pace = stated_rate(1, 1s) {
+  probe = sample_inventory().probes[0]
+  Catalog.inventory = Inventory(List.filled_by(400, at => Probe { ..probe, number: "P{at}" }), [])
+  Catalog.page_size = 1
+  tasks.each_index(2, _ => { expect read_inventory() succeeds })
+}
+
 test "a turn that's further off than max_wait isn't waited for" with Pace = stated_rate(1, 1h) {
   expect read_inventory() fails :throttled
   expect Catalog.queries.size == 1
