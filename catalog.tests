@@ -74,6 +74,23 @@ test "a reader of a long catalog doesn't keep another from ever getting a turn"
   tasks.each_index(2, _ => { expect read_inventory() succeeds })
 }
 
+type Few = Int where 1 <= it <= 8
+
+test "no reader waits longer than it takes for each to have one turn" (
+  queries: Few,
+  readers: Few,
+  stagger_ms: u8,
+) {
+  Catalog.page_size = 1
+  limits = Limits { max_wait: readers.ceil_div(queries) * 1s + 500ms }
+  with Pace = stated_rate(queries, 1s) {
+    tasks.each_index(readers, at => {
+      _ = tasks.sleep(Duration.from_ms(at * stagger_ms))
+      expect read_inventory(limits) succeeds
+    })
+  }
+}
+
 test "a turn that's further off than max_wait isn't waited for" with Pace = stated_rate(1, 1h) {
   expect read_inventory() fails :throttled
   expect Catalog.queries.size == 1
@@ -188,10 +205,8 @@ test "a catalog that's down is reported as down, even if max_wait ends the tries
   expect read_inventory(Limits { max_wait: 5s }) fails :unavailable("down")
 }
 
-type FewAttempts = Int where 1 <= it <= 8
-
 test "a read that gives up says what its last try met, whichever limit ends it" (
-  max_attempts: FewAttempts,
+  max_attempts: Few,
   wait_seconds: u8,
   throttled_tries: u8,
 ) {
