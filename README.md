@@ -105,7 +105,8 @@ test "it's throttled" with probe_catalog, Catalog = probe_catalog.throttling_cat
 - `plan_fixture` takes its turns from your `Pace`, and gives each one back once. A query that timed out, was canceled or was `lost` keeps its turn for 30 s more.
 - No period of the stated length overlaps more turns from one `Pace` than the stated rate allows, however long each lasts.
 - A wait that the catalog asks for starts a pause at least that long, before the reader tries again or gives up. No reader gets a turn during a pause, and no pause is ever shortened.
-- At a rate of up to 64 queries in a period, `Pace` only puts a turn off during a pause or when the rate is used up.
+- A reader only gets a turn if that leaves one for each reader that has waited longer.
+- At a rate of up to 64 queries in a period, `Pace` only puts a turn off during a pause, or when the rate is used up or kept for those readers.
 
 So the catalog gets queries within its rate if each arrives during its turn. One that reaches the supplier more than 30 s after it was given up on can arrive above the rate. So can those of a second `Pace`, or of a provider of your own that retries.
 
@@ -118,7 +119,7 @@ These start at the answers of the port `Catalog`. The proofs also take the claim
 ## What's only tested
 - That `HttpCatalog` turns a response into the right answer: the JSON, the cursors, each status, Retry-After and which requests are `lost`.
 - That a read succeeds when the catalog answers, and which error it gives otherwise. That includes the retries, their doubling waits, `max_wait` and canceling.
-- How long `Pace` has a reader wait, and that a rate above 64 can be used in full.
+- How long `Pace` has a reader wait, that one which gives up leaves the line, and that a rate above 64 can be used in full.
 - That a reader that panics gives its turn back, and that queries really arrive within the rate. The tests have many readers at once, several cores, lost, slow and late queries, and a real HTTP server.
 - That a part number that's listed twice counts as its later listing.
 - The fakes.

@@ -20,6 +20,9 @@ pub locked port Pace = Pacer
 // asked for or ended. `begins` and `ends` are when each turn so far began and ended, or will end.
 pub port type Pacer {
   limit: rate_limit.WindowLimit,
+  // The tickets of the readers that are waiting for a turn. An earlier one is lower.
+  line: List<Int> = [],
+  next_ticket: Int = 0,
   ended: rate_limit.Window = rate_limit.Window.new(),
   in_flight: Size = 0,
   abandoned: List<MonotonicTime> = [],
@@ -32,6 +35,8 @@ pub port type Pacer {
   claim every start: MonotonicTime { turns_during(@begins, @ends, start, @limit.per) <= @limit.n }
   // The rate stays as it was stated, and no reader can cancel a wait that another was given.
   claim every method { @limit == old @limit and @paused_until >= old @paused_until }
+  // A new ticket is behind all that are in the line.
+  claim every ticket in @line { ticket < @next_ticket }
   // The real fields agree with the history, and leave room in `ended` for each query in flight.
   claim @in_flight == @begins.size - @ends.size
   claim @ended.is_well_formed(@limit) and @ended.last_seen_micros() <= micros_of(@latest)
@@ -79,17 +84,46 @@ pub fn stated_rate(queries: Int, per: Duration) -> Pacer uses nothing {
   Pacer { limit: rate_limit.WindowLimit { n: queries, per } }
 }
 
-// Counts a new query, or else returns the least time until there can be room for one.
-internal fn Pacer.begin(edit self) -> rate_limit.Decision uses Clock {
+// Returns a ticket for the end of the line.
+internal fn Pacer.join(edit self) -> Int {
+  claim @line == old @line + [result] and every earlier in old @line { earlier < result }
+
+  ticket = @next_ticket
+  @next_ticket += 1
+  @line.push(ticket)
+  ticket
+}
+
+// Takes a ticket out of the line, if it's still there.
+internal fn Pacer.leave(edit self, ticket: Int) {
+  claim @line == (old @line).filter(other => other != ticket)
+
+  @line.retain(other => other != ticket)
+}
+
+// Counts a new query, or else returns the least time until there can be room for one. Room is kept
+// for each reader that's ahead in the line.
+internal fn Pacer.begin(edit self, ticket: Int) -> rate_limit.Decision uses Clock {
   // The history has each turn that's given, at the time that the clock showed.
   claim last Clock.monotonic returned time and @latest == max(old @latest, time)
   claim @begins == if result is :allowed { old @begins + [@latest] } else { old @begins }
   claim @ends == old @ends and @paused_until == old @paused_until
   claim if result is :allowed { @latest >= @paused_until }
 
-  // Unless the rate is high, a turn is only put off during a pause or when the rate is used up.
+  // No reader takes a turn that an earlier one needs, or loses its place without getting a turn.
+  spec earlier = (old @line).count(other => other < ticket)
+  claim if result is :allowed {
+    @in_flight + recent_ends(@ends, @latest, @limit.per) + earlier <= @limit.n
+  }
+
+  claim @line
+    == if result is :allowed { (old @line).filter(other => other != ticket) } else { old @line }
+
+  // Unless the rate is high, a turn is only put off during a pause, or when the rate is used up or
+  // kept for earlier readers.
   claim if @limit.n <= @limit.exact and result is :wait(_) {
-    @latest < @paused_until or @in_flight + recent_ends(@ends, @latest, @limit.per) >= @limit.n
+    @latest < @paused_until
+      or @in_flight + recent_ends(@ends, @latest, @limit.per) + earlier >= @limit.n
   }
 
   now = max(@latest, Clock.monotonic())
@@ -98,7 +132,8 @@ internal fn Pacer.begin(edit self) -> rate_limit.Decision uses Clock {
   if now < @paused_until { return :wait(@paused_until - now) }
 
   @abandoned.retain(end => now - end < @limit.per)
-  if @ended.remaining(@limit, now) <= @in_flight + @abandoned.size {
+  ahead = @line.count(other => other < ticket)
+  if @ended.remaining(@limit, now) <= @in_flight + @abandoned.size + ahead {
     return :wait(@time_until_room(now))
   }
 
@@ -108,6 +143,7 @@ internal fn Pacer.begin(edit self) -> rate_limit.Decision uses Clock {
     one_more_turn_fits(@begins, @ends, now, start, @limit)
   }
 
+  @line.retain(other => other != ticket)
   @in_flight += 1
   @begins = proof_only(@begins + [now])
   :allowed
@@ -201,14 +237,20 @@ spec fn ends_only_its_own_turn() -> Bool {
     == Pace.begin.calls.count(call => call.result is some(:allowed))
 }
 
+// A reader's place in the line, which it leaves even if its task is stopped.
+unique type Place { ticket: Int } cleanup Pace.leave(ticket)
+
 // Waits for a turn. It fails as soon as it's clear that none will come within `max_wait`.
 fn take_turn(max_wait: Duration) -> Turn fails CatalogError {
   claim if succeeds { last Pace.begin returned :allowed }
+  claim Pace.join.calls.size == 1
+  claim before Pace.begin(ticket) { Pace.join returned ticket }
 
   deadline = Clock.monotonic() + max_wait
+  place = Place { ticket: Pace.join() }
   loop {
     if tasks.is_canceled() { fail :canceled }
-    :wait(delay) = Pace.begin() else return Turn {}
+    :wait(delay) = Pace.begin(place.ticket) else return Turn {}
     if Clock.monotonic() + delay > deadline { fail :throttled }
     _ = tasks.sleep(delay)
   }

@@ -19,6 +19,7 @@ must only panic explicitly
 // and only they take turns. This also covers a function that's added later.
 claim never uses Catalog except [ask_for_probes, ask_for_receptacles]
 claim never uses grants.Site except [HttpCatalog.probes, HttpCatalog.receptacles]
+claim never uses Pace.join except [ask_for_probes, ask_for_receptacles]
 claim never uses Pace.begin except [ask_for_probes, ask_for_receptacles]
 claim never uses Pace.end except [ask_for_probes, ask_for_receptacles]
 
