@@ -1,6 +1,7 @@
 // Uses the fakes as another program's tests would.
 
 import probe_catalog { Catalog, Limits, Pad }
+import sim
 
 with probe_catalog
 
@@ -61,4 +62,15 @@ test "a plan keeps to its caller's max_wait"
     with Catalog = probe_catalog.throttling_catalog(3, 1m) {
   expect probe_catalog.plan_fixture(row_of_pads(1), Limits { max_wait: 50s }) fails :throttled
   expect Catalog.queries.size == 4
+}
+
+test "a throttling catalog answers a client that keeps to a high rate exactly"
+    with Catalog = probe_catalog.throttling_catalog(100, 1s) {
+  sim.set_max_delay(0ms)
+  for _ in 0..500 {
+    _ = Catalog.probes(none)
+    sim.sleep(10ms)
+  }
+
+  expect Catalog.most_queries_in(1s) == 100 and Catalog.throttled == 0
 }
