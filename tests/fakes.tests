@@ -1,6 +1,7 @@
 // Uses the fakes as another program's tests would.
 
 import probe_catalog { Catalog, Limits, Pad }
+import random
 import sim
 
 with probe_catalog
@@ -73,4 +74,28 @@ test "a throttling catalog answers a client that keeps to a high rate exactly"
   }
 
   expect Catalog.most_queries_in(1s) == 100 and Catalog.throttled == 0
+}
+
+test "a throttling catalog throttles just the queries beyond its limit, for just long enough" (
+  limit: u8,
+  seed: u32,
+) {
+  sim.set_max_delay(0ms)
+  per = (Int(limit) + 1) * 1ms
+  var rng = random.new(seed), answered = List<MonotonicTime>()
+  with Catalog = probe_catalog.throttling_catalog(u16(limit) + 1, per) {
+    for _ in 0..400 {
+      now = Clock.monotonic()
+      recent = answered.filter(time => now < time + per)
+      reply = Catalog.probes(none)
+      if recent.size <= limit {
+        expect reply is :ok(:page(_))
+        answered.push(now)
+      } else {
+        expect reply == :ok(:throttled(recent[0] + per - now))
+      }
+
+      sim.sleep(rng.below(3) * 1ms)
+    }
+  }
 }
