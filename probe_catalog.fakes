@@ -11,7 +11,9 @@ pub shared data FakeCatalog {
   page_size: AtLeastOne = 4,
   // If there's a limit, queries beyond it are throttled.
   limit: rate_limit.WindowLimit? = none,
-  window: rate_limit.Window = rate_limit.Window.new(),
+  // When each query that counts against the limit arrived. A `rate_limit.Window` isn't exact at a
+  // high rate, and would throttle a client that keeps to it.
+  counted: List<MonotonicTime> = [],
   // When each query arrived, and how many of them were throttled.
   queries: List<MonotonicTime> = [],
   throttled: Int = 0,
@@ -44,9 +46,15 @@ fn FakeCatalog.count_query(edit self) -> rate_limit.Decision {
   now = Clock.monotonic()
   @queries.push(now)
   limit = @limit else return :allowed
-  decision = @window.try_take(limit, now)
-  if decision is :wait(_) { @throttled += 1 }
-  decision
+  @counted.retain(time => now - time < limit.per)
+  if @counted.size < limit.n {
+    @counted.push(now)
+    return :allowed
+  }
+
+  @throttled += 1
+  if limit.n == 0 { return :wait(rate_limit.impossible_wait) }
+  :wait(@counted[@counted.size - limit.n] + limit.per - now)
 }
 
 // Sells all of one part to someone else. The number has to be listed, so a typo isn't missed.
