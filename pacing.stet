@@ -185,8 +185,7 @@ internal fn Pacer.end(edit self) uses Clock {
 
 // Gives up on a query that got no answer.
 internal fn Pacer.abandon(edit self) uses Clock {
-  claim last Clock.monotonic returned now
-    and @ends == old @ends + [max(@latest, now) + late_arrival]
+  claim last Clock.monotonic returned now and @ends == old @ends + [max(@latest, now) + 30s]
   claim @begins == old @begins
 
   end = max(@latest, Clock.monotonic()) + late_arrival
@@ -244,7 +243,7 @@ unique type Place { ticket: Int } cleanup Pace.leave(ticket)
 fn take_turn(max_wait: Duration) -> Turn fails CatalogError {
   claim if succeeds { last Pace.begin returned :allowed }
   claim Pace.join.calls.size == 1
-  claim before Pace.begin(ticket) { Pace.join returned ticket }
+  claim before Pace.begin(ticket) { Pace.join returned ticket and Pace.leave never called }
 
   deadline = Clock.monotonic() + max_wait
   place = Place { ticket: Pace.join() }
