@@ -37,7 +37,7 @@ fn main() {
 }
 ```
 
-Provide `Pace` once, around all your plans and tasks, since each provider keeps its own count. `plan_fixture` fails with a `CatalogError` if it can't read the whole catalog, and takes `Limits` for retries, waits and pages. To try several layouts without more queries, call `read_inventory()` once, and then its `plan(pads)`.
+Provide `Pace` once, around all your plans and tasks, since each provider keeps its own count. `max_calls` also counts all their queries and retries together, so raise it in a program that keeps running. `plan_fixture` fails with a `CatalogError` if it can't read the whole catalog, and takes `Limits` for retries, waits and pages. To try several layouts without more queries, call `read_inventory()` once, and then its `plan(pads)`.
 
 demo/main.stet is a longer example. To run it against the sample catalog:
 
@@ -61,7 +61,7 @@ An unserved pad gets the first of these reasons that applies: `no_suitable_tip`,
 Planning 10,000 pads from 5,000 probes takes about 3 seconds. The time grows with the square of the pads, so 100,000 take about half a minute, even from a small catalog.
 
 ## The catalog
-`HttpCatalog` asks for `GET /probes` and `GET /receptacles`, and for each later page adds `?cursor=` with the last answer's `next`. The last page has no `next`. A receptacle's `diameter` covers its hole.
+`HttpCatalog` asks for `GET /probes` and `GET /receptacles`, and for each later page adds `?cursor=` with the last answer's `next`. The last page has no `next`. A receptacle's `diameter` covers its hole. Stet's grants limit a page to 16 MiB, and a path with its cursor to 2,000 bytes.
 
     {"items": [{"number": "P50-dome", "series": "50", "tip": "dome", "tip_diameter": 0.4, "barrel_diameter": 0.78, "stock": 500}], "next": "2"}
     {"items": [{"number": "R50", "series": "50", "diameter": 0.97, "clearance": 0.15, "stock": 500}]}
@@ -98,11 +98,11 @@ test "it's throttled" with probe_catalog, Catalog = probe_catalog.throttling_cat
 - Each pad gets exactly one probe or one reason, and the reason is true. Both lists are in the order of the pads.
 - Once the bill is taken out of the stock, no parts are left that would do for an unserved pad, and none that would be better for a served one.
 - The bill's quantities are those of the chosen parts, and none is more than the listed stock.
-- The order for serving pads has those with the fewest options first, and equal ones as they were given. That scarce parts are then handed out in that order is only tested, against a slow model.
+- The order for serving pads has those with the fewest usable probes first, and equal ones as they were given. That scarce parts are then handed out in that order is only tested, against a slow model. It doesn't always serve as many pads as it could, so `out_of_stock` may mean that a pad which had other options took the part.
 
 **The rate:**
 - The package only queries the catalog while it holds a turn, and makes one query in a turn. `HttpCatalog` sends at most one request for a query.
-- `plan_fixture` takes its turns from your `Pace`, and gives each one back once. A query that timed out, was canceled or was `lost` keeps its turn for 30 s more.
+- `plan_fixture` takes its turns from your `Pace`, and gives each one back once. A query that got no answer, as after a timeout, a cancel or a `lost`, keeps its turn for 30 s more. Nothing but review stops a function that's added to the package from abandoning another reader's turn.
 - No period of the stated length overlaps more turns from one `Pace` than the stated rate allows, however long each lasts.
 - A wait that the catalog asks for starts a pause at least that long, before the reader tries again or gives up. No reader gets a turn during a pause, and no pause is ever shortened.
 - A reader only gets a turn if that leaves one for each reader that has waited longer.
@@ -117,6 +117,7 @@ So the catalog gets queries within its rate if each arrives during its turn. One
 These start at the answers of the port `Catalog`. The proofs also take the claims of Stet's own library as given, including those of its rate limiter.
 
 ## What's only tested
+- That the one-line function `ask_once` passes each cursor and answer along unchanged. The proofs about pages and pauses stop on either side of it.
 - That `HttpCatalog` turns a response into the right answer: the JSON, the cursors, each status, Retry-After and which requests are `lost`.
 - That a read succeeds when the catalog answers, and which error it gives otherwise. That includes the retries, their doubling waits, `max_wait` and canceling.
 - How long `Pace` has a reader wait, that one which gives up leaves the line, and that a rate above 64 can be used in full.

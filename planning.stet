@@ -140,7 +140,7 @@ spec fn options_for(inventory: Inventory, pad: Pad, neighbor: Neighbor?) -> Int 
   })
 }
 
-// Pads with the fewest options go first, so that others don't use up the only parts that fit them.
+// Pads with the fewest options go first, so that others are less likely to use up their probes.
 fn Inventory.serving_order(self, pads: [Pad], neighbors: [Neighbor?]) -> List<Int> {
   require neighbors.size == pads.size
 
