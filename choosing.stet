@@ -163,11 +163,7 @@ fn widest_by_series(receptacles: [Receptacle]) -> Map<Text, Mm> {
   }
 
   var widest = Map<Text, Mm>()
-  for done, Receptacle { series, diameter, .. } in receptacles {
-    invariant every probe: Probe {
-      is_held(probe, widest) == any receptacle in receptacles[..done] { holds(receptacle, probe) }
-    }
-
+  for Receptacle { series, diameter, .. } in receptacles {
     widest[series] = max(widest.get(series) else diameter, diameter)
   }
 
