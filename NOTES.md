@@ -8,7 +8,7 @@
 - **Where does the catalog state its rate?** Here the caller copies it from the supplier's terms, since asking the catalog for it would already be a query.
 - **Does the rate have to hold across runs of a tool?** Here each `Pace` counts from zero, so two processes, or one that's restarted at once, can together exceed it. A shared count would need a file or a service.
 - **Should a very long Retry-After be obeyed?** Here it is, so one that asks for years makes every read fail as `throttled` until the program makes a new `Pace`. A cap would recover by itself, but would query sooner than the supplier asked.
-- **How late can a query reach the supplier?** No client can know, once it has timed out, been canceled or lost its connection. Here it's taken to be 30 s. A longer time is safer, but holds up the next query for that long when the rate has no other room.
+- **How late can a query reach the supplier?** No client can know, once it has timed out, been canceled or lost its connection. Here it's taken to be a minute. A longer time is safer, but holds up the next query for that long when the rate has no other room.
 - **What API does the supplier have?** The spec names none, so `HttpCatalog` speaks a small one of our own, which README.md gives.
 
 ## Rules that must always hold
@@ -29,7 +29,7 @@
 - Pads that the fewest probes would do for get their parts first, and equal ones go in the order given.
 - After the barrel and the tip's style, ties go to the wider tip and then the first part number. The probe gets the slimmest receptacle that's left for it.
 - Planning reserves and orders nothing, so two plans may count on the same stock.
-- A query counts against the rate from when it's sent until one period after it ends. One that got no answer ends 30 s after it's given up on, since it may still be on its way. At a rate above 64 queries, that may be longer by a 64th of the period and 1 ms. Other processes' queries aren't counted.
+- A query counts against the rate from when it's sent until one period after it ends. One that got no answer ends a minute after it's given up on, since it may still be on its way. At a rate above 64 queries, that may be longer by a 64th of the period and 1 ms. Other processes' queries aren't counted.
 - Readers that share a `Pace` get turns in the order that they asked, and go to the end of the line for each page or try.
 - A query has 30 s. After one that's throttled or fails, all readers wait 1 s, doubling up to 30 s, or as long as the catalog asks if that's longer. By default, a page gets 5 tries, a try waits up to 5 minutes for its turn, and each list may have 10,000 pages.
 - A read that gives up reports what its last try at that page met, or `throttled` if it got no turn for a first try.

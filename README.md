@@ -102,13 +102,13 @@ test "it's throttled" with probe_catalog, Catalog = probe_catalog.throttling_cat
 
 **The rate:**
 - The package only queries the catalog while it holds a turn, and makes one query in a turn. `HttpCatalog` sends at most one request for a query.
-- `plan_fixture` takes its turns from your `Pace`, and gives each one back once. A query that got no answer, as after a timeout, a cancel or a `lost`, keeps its turn for 30 s more. Nothing but review stops a function that's added to the package from abandoning another reader's turn.
+- `plan_fixture` takes its turns from your `Pace`, and gives each one back once. A query that got no answer, as after a timeout, a cancel or a `lost`, keeps its turn for a minute more. Nothing but review stops a function that's added to the package from abandoning another reader's turn.
 - No period of the stated length overlaps more turns from one `Pace` than the stated rate allows, however long each lasts.
 - A wait that the catalog asks for starts a pause at least that long, before the reader tries again or gives up. No reader gets a turn during a pause, and no pause is ever shortened.
 - A reader only gets a turn if that leaves one for each reader that has waited longer.
 - At a rate of up to 64 queries in a period, `Pace` only puts a turn off during a pause, or when the rate is used up or kept for those readers.
 
-So the catalog gets queries within its rate if each arrives during its turn. One that reaches the supplier more than 30 s after it was given up on can arrive above the rate. So can those of a second `Pace`, or of a provider of your own that retries.
+So the catalog gets queries within its rate if each arrives during its turn. One that reaches the supplier more than a minute after it was given up on can arrive above the rate. So can those of a second `Pace`, or of a provider of your own that retries.
 
 **Reading the catalog:**
 - A read only succeeds if it has followed the cursors of both lists from the first page to the last. Every part number on those pages is then in the inventory, and each part there is one that they listed.

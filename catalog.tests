@@ -271,6 +271,16 @@ test "a query that arrives after it was canceled doesn't crowd the next reader"
   expect Catalog.queries.size == 5 and Catalog.most_queries_in(1s) == 1
 }
 
+test "a query that arrives 45 s late doesn't crowd a reader that's still going"
+    with Pace = stated_rate(1, 1s) {
+  Catalog.page_size = 1
+  simulate(replay: "late_request(Catalog.probes, 1, 45s)", () => {
+    for _ in 0..2 { expect read_inventory() succeeds }
+  })
+
+  expect Catalog.queries.size == 25 and Catalog.most_queries_in(1s) == 1
+}
+
 test "a reader that's stopped in a query doesn't keep its turn" with Pace = stated_rate(1, 1s) {
   sim.allow_panics(1)
   expect tasks.isolated(() => {

@@ -208,9 +208,9 @@ test "a 401 is refused at once, even if its body broke off" {
 test "a request that may still be on its way keeps its turn, and no other does"
     with Pace = stated_rate(1, 1s) {
   (failure, wait): (web.SendResult, Duration) = each(
-    (:lost(:no_response), 31s),
-    (:timed_out, 31s),
-    (:canceled(none), 31s),
+    (:lost(:no_response), 61s),
+    (:timed_out, 61s),
+    (:canceled(none), 61s),
     (:not_sent(:timed_out), 1s),
     (:truncated(200, :ended_early), 1s),
     (web.reply(504), 1s),

@@ -10,7 +10,7 @@
 part of probe_catalog
 
 // How long an abandoned query may still take to reach the catalog.
-const late_arrival = 30s
+const late_arrival = 1m
 
 // Counts the queries of all tasks and cores. Provide it once, around everything that uses Catalog.
 pub locked port Pace = Pacer
@@ -185,7 +185,7 @@ internal fn Pacer.end(edit self) uses Clock {
 
 // Gives up on a query that got no answer.
 internal fn Pacer.abandon(edit self) uses Clock {
-  claim last Clock.monotonic returned now and @ends == old @ends + [max(@latest, now) + 30s]
+  claim last Clock.monotonic returned now and @ends == old @ends + [max(@latest, now) + 1m]
   claim @begins == old @begins
 
   end = max(@latest, Clock.monotonic()) + late_arrival

@@ -126,14 +126,14 @@ test "turns and waits agree with a plain list" (queries: FewQueries, steps: List
       :abandon => if in_flight > 0 {
         pacer.abandon()
         in_flight -= 1
-        ends.push(now + 30s)
+        ends.push(now + 1m)
       }
       :pause(seconds) => {
         pacer.pause(seconds * 1s)
         pauses.push(now + seconds * 1s)
       }
       :sleep(seconds) => sim.sleep(seconds * 1s)
-      :long_sleep => sim.sleep(29s)
+      :long_sleep => sim.sleep(59s)
     }
   }
 }
