@@ -29,9 +29,9 @@
 - Pads that the fewest probes would do for get their parts first, and equal ones go in the order given.
 - After the barrel and the tip's style, ties go to the wider tip and then the first part number. The probe gets the slimmest receptacle that's left for it.
 - Planning reserves and orders nothing, so two plans may count on the same stock.
-- A query counts against the rate from when it's sent until one period after it ends. One that got no answer ends a minute after it's given up on, since it may still be on its way. At a rate above 64 queries, that may be longer by a 64th of the period and 1 ms. Other processes' queries aren't counted.
+- A query counts against the rate from when it's sent until one period after it ends. One that got no answer ends a minute after it's given up on, since it may still be on its way. At a rate above 64 queries, an answered one may count longer by a 64th of the period and 1 ms. Other processes' queries aren't counted.
 - Readers that share a `Pace` get turns in the order that they asked, and go to the end of the line for each page or try.
 - A query has 30 s. After one that's throttled or fails, all readers wait 1 s, doubling up to 30 s, or as long as the catalog asks if that's longer. By default, a page gets 5 tries, a try waits up to 5 minutes for its turn, and each list may have 10,000 pages.
 - A read that gives up reports what its last try at that page met, or `throttled` if it got no turn for a first try.
-- Over HTTP, a 408, a 429, a 5xx and a failed connection are tried again. Any other status but 200 is a refusal. One of those statuses with a Retry-After counts as throttling, and a date there is measured from the response's Date header, if it has one.
+- Over HTTP, a 408, a 429, a 5xx and a failed connection are tried again. Any other status but 200 is a refusal. A 408 or a 5xx with a Retry-After counts as throttling, and a date there is measured from the response's Date header, if it has one.
 - An error's status counts even if its body is damaged, but its Retry-After is then lost, since Stet's client doesn't pass it on. A page that has no length and isn't JSON counts as a failed connection.
