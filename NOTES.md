@@ -1,34 +1,40 @@
 # Notes
 
 ## Open questions about the spec
-- **How is the drilling clearance counted?** Here it's a ring around each receptacle, so the board between two holes is at least the sum of their clearances. If a supplier means the whole wall between two holes, this errs on the safe side.
-- **Should a pad get room that its neighbor doesn't use?** Here it doesn't. A receptacle has to fit the pitch to the nearest pad, even if that pad gets a slimmer receptacle or none. So two pads that are too close are both refused, and the engineer chooses which to drop.
-- **Should scarce stock be shared so as to serve the most pads?** Here each pad in turn takes its best parts. So a pad with plenty of room can take the last slim receptacle, though a wider one is in stock, and a crowded pad then gets `out_of_stock`. Giving each probe the widest receptacle that fits would mend that case, but would drill larger holes on every board. The best sharing in general needs a search.
-- **Should pads that overlap each other be refused?** Here they're planned like any others, and only their receptacles are kept apart. So two 2 mm pads at a pitch of 1.27 mm can both get 1.5 mm tips, which would touch. That can't happen to pads that don't overlap.
-- **Where does the catalog state its rate?** Here the caller copies it from the supplier's terms, since asking the catalog for it would already be a query.
-- **Does the rate have to hold across runs of a tool?** Here each `Pace` counts from zero, so two processes, or one that's restarted at once, can together exceed it. A shared count would need a file or a service.
-- **Should a very long Retry-After be obeyed?** Here it is, so one that asks for years makes every read fail as `throttled` until the program makes a new `Pace`. A cap would recover by itself, but would query sooner than the supplier asked.
-- **How late can a query reach the supplier?** No client can know, once it has timed out, been canceled or lost its connection. Here it's taken to be a minute. A longer time is safer, but holds up the next query for that long when the rate has no other room.
-- **What API does the supplier have?** The spec names none, so `HttpCatalog` speaks a small one of our own, which README.md gives.
+- **By nets, should a probe move for a pad that only sold-out parts would fit beside it?** Here it doesn't. "Too close" goes by the listed parts, as it does in the reason `too_close`, so that pad gets `out_of_stock` and the probe stays.
 
 ## Rules that must always hold
+The first seven hold for a plan by pads and for a plan by nets.
+
 1. No two of my receptacles overlap, counting the catalog's drilling clearance.
 2. Every tip is narrower than its pad, and suits the pad's finish.
 3. Each of my pads gets exactly one probe or one reason, and the reason is true.
-4. Every probe goes into the receptacle that comes with it, and its barrel fits the pitch.
+4. Every probe goes into the receptacle that comes with it, and its barrel fits the pitch. By nets, that's the pitch to the nearest probed pad.
 5. The bill of materials lists exactly the chosen parts, and never more than the supplier has.
 6. The catalog is never queried faster than its stated rate.
 7. A catalog that couldn't be read in full never passes for one that lacks parts.
+8. No net gets more probes than it wants, and none is left short while leftover parts would serve one of its pads beside the other probes as they stand.
+9. A net never gets fewer probes because nets of lower priority are on the board. It gets at least what it would with all of those taken off.
 
 ## Other rules
-- Two receptacles whose clearances just touch don't overlap.
+- The drilling clearance is a ring around each receptacle, so the board between two holes is at least the sum of their clearances. Two receptacles whose clearances just touch don't overlap.
+- A pad gets no room that its neighbor doesn't use. Its receptacle has to fit the whole pitch, even if the neighbor's is slimmer. By pads, a neighbor that gets no probe counts too, so two pads that are too close are both refused.
+- Scarce stock isn't shared so as to serve the most pads. Each pad in turn takes its best parts.
+- Pads that overlap each other are planned like any others, and only their receptacles are kept apart.
 - One plan is for one side of one board, and its pads are round. For another shape, give the largest circle that fits inside it.
-- A pad's name is only a label. A pad that's listed twice is too close to itself, so both are refused.
+- A pad's name is only a label. A pad that's listed twice is too close to itself, so by pads both are refused, and by nets at most one is probed.
 - A length has at most four decimal places and is at most 100 m, so that distances compare exactly. A catalog with any other size, or a missing one, is refused whole.
 - A probe whose tip style is unknown is never chosen. A part number that's listed twice counts as its later listing.
-- Pads that the fewest probes would do for get their parts first, and equal ones go in the order given.
+- By pads, those that the fewest probes would do for get their parts first, and equal ones go in the order given.
+- By nets, only probed pads take room. Nets go by priority, then by the fewest spare pads, and then as given. Each probe goes to the first short net that can take one, on its open pad with the widest barrel, or else by moving the one probe that's in a pad's way.
+- By nets, the probed pads take their parts in the nets' order, and within a net as listed. If that would leave one without, they keep the order that they had, and the new pad goes last. A pad is only open if one of those two ways serves them all, so no probe is ever taken away.
+- A net's priority may be negative, and so may its count of spare pads. A pad whose parts are all sold out isn't spare.
+- By nets, `out_of_stock` may also mean that a probed neighbor would need slimmer parts, and none are left.
 - After the barrel and the tip's style, ties go to the wider tip and then the first part number. The probe gets the slimmest receptacle that's left for it.
 - Planning reserves and orders nothing, so two plans may count on the same stock.
+- The caller copies the catalog's rate from the supplier's terms. Each `Pace` counts from zero, so the rate isn't kept across processes or restarts.
+- A Retry-After is obeyed however long it is.
+- `HttpCatalog` speaks a small API of our own, which README.md gives.
 - A query counts against the rate from when it's sent until one period after it ends. One that got no answer ends a minute after it's given up on, since it may still be on its way. At a rate above 64 queries, an answered one may count longer by a 64th of the period and 1 ms. Other processes' queries aren't counted.
 - Readers that share a `Pace` get turns in the order that they asked, and go to the end of the line for each page or try.
 - A query has 30 s. After one that's throttled or fails, all readers wait 1 s, doubling up to 30 s, or as long as the catalog asks if that's longer. By default, a page gets 5 tries, a try waits up to 5 minutes for its turn, and each list may have 10,000 pages.
