@@ -68,6 +68,17 @@ Planning 10,000 pads from 5,000 probes takes about 3 seconds. The time grows wit
 
 For a supplier with another API, write your own provider of the port `Catalog`, which has two operations. Have it answer `lost` for a request that was sent and got no response, since that may still arrive.
 
+## Limits
+- **Give pads that overlap as one pad.** Only receptacles are kept apart, so two 2 mm pads at a pitch of 1.27 mm can get 1.5 mm tips, which would touch.
+- A plan is for one side of one board, and its pads are round. For another shape, give the largest circle that fits inside it. A length has at most four decimal places, and is at most 100 m.
+- The clearance is a ring around each receptacle, so two holes are kept apart by the sum of theirs. If your supplier means the whole wall between two holes, plans have more room than they need.
+- A receptacle has to fit the whole pitch, even if its neighbor is slimmer. When you plan by pads, two that are too close are both refused.
+- Scarce stock isn't shared at its best. A pad with plenty of room can take the last slim receptacle, though a wider one is in stock, and a crowded pad then gets `out_of_stock`. Nothing is reserved, so two plans may count on the same stock.
+- You give the rate, from the supplier's terms. Each `Pace` counts from zero, so two processes, or one that's restarted at once, can together exceed it.
+- A query that got no answer keeps its turn for a minute, which holds up the next one if the rate has no other room. One that reaches the supplier later still can exceed the rate.
+- A Retry-After is obeyed however long it is. After one of years, every read fails as `throttled` until you make a new `Pace`.
+- `HttpCatalog` only speaks the API above.
+
 ## Testing your tool
 A test that says `with probe_catalog` gets a well-stocked `FakeCatalog` and a `Pace`. Its waits take no real time.
 
