@@ -1,0 +1,36 @@
+import random
+import ./helpers { odd_inventory }
+
+fn pad_of(diameter: Diameter, finish: Finish = :enig) -> Pad {
+  Pad { name: "TP", x: 0, y: 0, diameter, finish }
+}
+
+test "the shelf hands out the same parts as choose, until they run out" (seed: u32) {
+  var rng = random.new(seed)
+  inventory = odd_inventory(edit rng, 3)
+  shelf = Shelf(inventory)
+  var stock = copy shelf.stock, bill = Bill {}
+  for _ in 0..30 {
+    pad = pad_of(Mm.units(4_000 + rng.below(8) * 1_000), Finish.all[rng.below(8)])
+    pitch = Mm.units(7_700 + rng.below(5) * 5_000 - rng.below(2))
+    neighbor = Neighbor { index: 0, pitch }
+    (_, pairing) = shelf.best(pad, pitch.units.pow(2), stock) else {
+      expect choose(inventory, pad, neighbor, bill) fails _
+      continue
+    }
+
+    Parts { probe, receptacle } = choose(inventory, pad, neighbor, bill)
+    expect inventory.probes[pairing.probe] == probe
+    expect inventory.receptacles[pairing.receptacle] == receptacle
+    stock.remove(pairing)
+    bill.probes.increment(probe.number)
+    bill.receptacles.increment(receptacle.number)
+  }
+}
+
+test "the widest receptacle that a catalog can list fits a pad that's alone" {
+  probe = sample_inventory().probes[0]
+  huge = Receptacle { number: "R", series: "100", diameter: 100_000, clearance: 100_000, stock: 1 }
+  shelf = Shelf(Inventory([probe], [huge]))
+  expect shelf.best(pad_of(1), all_the_room, shelf.stock) is not none
+}
