@@ -1,0 +1,160 @@
+// Plans a fixture by nets: gives the picked pads their parts, and each other pad its reason.
+
+part of probe_catalog
+
+// Pads that are joined, so that any of them would do. The name is only a label. `wanted` is the
+// number of probes, and a higher priority goes first. Stet's own `Net` is the network.
+pub data BoardNet { name: Text, pads: List<Pad>, wanted: AtLeastOne = 1, priority: Int = 0 }
+
+// `net` is a net's place in the list that was planned, and `index` is a pad's place in that net.
+pub data PadId { net: Size, index: Size }
+
+// A probed pad, and the distance to its center, rounded down.
+pub data NetNeighbor { id: PadId, pitch: Mm }
+
+// Why a pad has no probe. It's the first of these that applies. It's apart from `Reason`, whose
+// users match every case.
+pub type NetReason =
+  // The pad's net has all of its probes.
+  | not_needed
+  // These three mean what they do in `Reason`.
+  | no_suitable_tip
+  | pad_too_small(Mm)
+  | no_receptacle
+  // No listed parts for this pad, or none for that probed pad, fit the pitch between the two.
+  | too_close(NetNeighbor)
+  // Parts that would do are listed, but too few are left for this pad and its probed neighbors.
+  | out_of_stock
+
+pub data NetChoice { id: PadId, pad: Pad, probe: Probe, receptacle: Receptacle }
+pub data Unprobed { id: PadId, pad: Pad, reason: NetReason }
+
+// A net that got fewer probes than it wanted. `net` is its place in the list that was planned.
+pub data ShortNet { net: Size, name: Text, wanted: Int, got: Int }
+
+// Each list is in the order given.
+pub data NetPlan {
+  chosen: List<NetChoice> = [],
+  unserved: List<Unprobed> = [],
+  bill: Bill = Bill {},
+  short: List<ShortNet> = [],
+}
+
+// Makes the plan in which just these pads are probed, and take their parts in this order.
+fn Inventory.plan_probing(self, nets: [BoardNet], picked: [PadId]) -> NetPlan {
+  var (chosen, bill) = @give_parts(nets, picked)
+  chosen.sort_by(choice => (choice.id.net, choice.id.index))
+  least_rooms = chosen.map(choice => @least_room(choice.pad) else panic("a probed pad has parts"))
+
+  var unserved = List<Unprobed>(), short = List<ShortNet>()
+  for at, net in nets {
+    got = chosen.count(choice => choice.id.net == at)
+    if got > net.wanted { panic("no net is picked more pads than it wants") }
+    if got < net.wanted {
+      short.push(ShortNet { net: at, name: net.name, wanted: net.wanted, got })
+    }
+
+    for index, pad in net.pads {
+      id = PadId { net: at, index }
+      if chosen.any(choice => choice.id == id) { continue }
+      reason: NetReason = if got == net.wanted {
+        :not_needed
+      } else {
+        @why_unprobed(pad, chosen, least_rooms, bill)
+      }
+
+      unserved.push(Unprobed { id, pad, reason })
+    }
+  }
+
+  NetPlan { chosen, unserved, bill, short }
+}
+
+fn Inventory.give_parts(self, nets: [BoardNet], picked: [PadId]) -> (List<NetChoice>, Bill) {
+  pads = picked.map(id => find_pad(nets, id) else panic("only the nets' pads are picked"))
+  var chosen = List<NetChoice>(), bill = Bill {}
+  for at, id in picked {
+    Parts { probe, receptacle } = choose(self, pads[at], nearest_neighbor(pads, at), bill) catch _ {
+      panic("every picked pad can have parts")
+    }
+
+    bill.probes.increment(probe.number)
+    bill.receptacles.increment(receptacle.number)
+    chosen.push(NetChoice { id, pad: pads[at], probe, receptacle })
+  }
+
+  (chosen, bill)
+}
+
+fn find_pad(nets: [BoardNet], id: PadId) -> Pad? { (try nets.get(id.net)).pads.get(id.index) }
+
+// The reason for a pad whose net is short. `least_rooms` has one for each of the chosen pads.
+fn Inventory.why_unprobed(
+  self,
+  pad: Pad,
+  chosen: [NetChoice],
+  least_rooms: [Int],
+  bill: Bill,
+) -> NetReason {
+  require least_rooms.size == chosen.size
+
+  least = @least_room(pad) else return @why_no_parts(pad)
+  distances = chosen.map(other => squared_distance(pad, other.pad))
+  in_the_way =
+    List.filled_by(chosen.size, at => at).filter(at => distances[at] < max(least, least_rooms[at]))
+  if in_the_way.min_by(at => distances[at]) is some(nearest) {
+    pitch = Mm.units(distances[nearest].isqrt())
+    return :too_close(NetNeighbor { id: chosen[nearest].id, pitch })
+  }
+
+  if @leftovers_serve(pad, chosen, bill) { panic("no net is left short of an open pad") }
+  :out_of_stock
+}
+
+// The reason for a pad that no listed parts would do for, even if it were alone.
+fn Inventory.why_no_parts(self, pad: Pad) -> NetReason {
+  _ = choose(self, pad, none, Bill {}) catch reason {
+    match reason {
+      :no_suitable_tip => return :no_suitable_tip
+      :pad_too_small(narrowest) => return :pad_too_small(narrowest)
+      :no_receptacle => return :no_receptacle
+      :too_close(_) | :out_of_stock => panic("no parts are listed for this pad")
+    }
+  }
+
+  panic("no parts are listed for this pad")
+}
+
+// Whether parts that the bill leaves would serve the pad, with no change to any chosen parts.
+fn Inventory.leftovers_serve(self, pad: Pad, chosen: [NetChoice], bill: Bill) -> Bool {
+  var room = all_the_room
+  for other in chosen {
+    distance = squared_distance(pad, other.pad)
+    if other.receptacle.room() > distance { return false }
+    room = min(room, distance)
+  }
+
+  fitting = @receptacles.filter(receptacle => receptacle.room() <= room)
+  best_in_stock(@probes_for(pad), fitting, suitable_tips(pad.finish), bill) is not none
+}
+
+fn Inventory.probes_for(self, pad: Pad) -> List<Probe> {
+  tips = suitable_tips(pad.finish)
+  @probes.filter(probe => tips.has(probe.tip) and probe.tip_diameter < pad.diameter)
+}
+
+// The least room that any listed parts for the pad need, whatever their stock.
+fn Inventory.least_room(self, pad: Pad) -> Int? {
+  var slimmest = Map<Text, Mm>()
+  for Probe { series, barrel_diameter, .. } in @probes_for(pad) {
+    slimmest[series] = min(slimmest.get(series) else barrel_diameter, barrel_diameter)
+  }
+
+  @receptacles
+    .filter(
+      receptacle => slimmest.get(receptacle.series) is some(barrel)
+        and barrel <= receptacle.diameter
+    )
+    .map(receptacle => receptacle.room())
+    .min()
+}
