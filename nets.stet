@@ -40,6 +40,12 @@ pub data NetPlan {
   short: List<ShortNet> = [],
 }
 
+// Picks pads for the nets on one side of a board, and chooses their parts. It makes no queries, and
+// reserves nothing.
+pub fn Inventory.plan_by_nets(self, nets: [BoardNet]) -> NetPlan uses nothing {
+  @plan_probing(nets, pick_pads(self, nets))
+}
+
 // Makes the plan in which just these pads are probed, and take their parts in this order.
 fn Inventory.plan_probing(self, nets: [BoardNet], picked: [PadId]) -> NetPlan {
   var (chosen, bill) = @give_parts(nets, picked)

@@ -1,0 +1,173 @@
+// Picks which of the nets' pads to probe, one probe at a time.
+
+part of probe_catalog
+
+// A pad that would be served if it were alone on the board.
+type Candidate {
+  id: PadId,
+  pad: Pad,
+  // Its net's place in the order.
+  turn: Size,
+  least_room: Int,
+  is_probed: Bool = false,
+  // The square of the distance to the nearest other probed pad.
+  room: Int = all_the_room,
+  // The best pairing for that room, before any stock is taken, and its place in the ranking.
+  best: (Size, Pairing)?,
+  // The probed candidates that it's too close to.
+  blockers: List<Size> = [],
+}
+
+// A net's candidates, and how many more probes it wants.
+type Demand { candidates: List<Size>, missing: Int }
+
+// Candidates are numbered in the nets' order, and within a net as they were listed.
+type Layout {
+  shelf: Shelf,
+  candidates: List<Candidate> = [],
+  nets: List<Demand> = [],
+  // The probed candidates by number, and the same in an order in which they all get parts.
+  probed: List<Size> = [],
+  line: List<Size> = [],
+}
+
+// An open candidate, the barrel that it would get, and the line that would give it that.
+type Opening { candidate: Size, barrel: Mm, line: List<Size> }
+
+// Returns the pads to probe, in the order in which they take their parts.
+fn pick_pads(inventory: Inventory, nets: [BoardNet]) -> List<PadId> {
+  var layout = Layout(inventory, nets)
+  while layout.add_probe() {}
+  layout.line.map(at => layout.candidate(at).id)
+}
+
+fn Layout.new(inventory: Inventory, nets: [BoardNet]) -> Layout {
+  var layout = Layout { shelf: Shelf(inventory) }
+  for turn, (at, net) in in_order(nets, layout.shelf) {
+    var candidates = List<Size>()
+    for index, pad in net.pads {
+      best = layout.shelf.best_alone(pad) else continue
+      least_room = inventory.least_room(pad) else panic("parts that are in stock are listed")
+      candidates.push(layout.candidates.size)
+      layout.candidates.push(Candidate {
+        id: PadId { net: at, index },
+        pad,
+        turn,
+        least_room,
+        best,
+      })
+    }
+
+    layout.nets.push(Demand { candidates, missing: net.wanted })
+  }
+
+  layout
+}
+
+// Higher priority goes first, then the fewest spare pads, and then the order given.
+fn in_order(nets: [BoardNet], shelf: Shelf) -> List<(Size, BoardNet)> {
+  with_places(nets)
+    .map(((at, net)) => (at, net, net.pads.count(pad => shelf.best_alone(pad) is not none)))
+    .sorted_by(((_, net, usable)) => (-i128(net.priority), usable - net.wanted))
+    .map(((at, net, _)) => (at, net))
+}
+
+fn Shelf.best_alone(self, pad: Pad) -> (Size, Pairing)? { @best(pad, all_the_room, @stock) }
+
+fn Layout.candidate(self, at: Size) -> edit Candidate {
+  @candidates.get(at) else panic("candidates are never removed")
+}
+
+fn Layout.net(self, turn: Size) -> edit Demand { @nets.get(turn) else panic("each turn has a net") }
+
+// Gives a probe to the first short net that can take one, and returns false if none can. It starts
+// from the first net each time, since the last probe may have freed room or stock.
+fn Layout.add_probe(edit self) -> Bool {
+  for turn in 0..@nets.size {
+    if @net(turn).missing <= 0 { continue }
+    if @take_widest(@net(turn).candidates) { return true }
+  }
+
+  false
+}
+
+// Probes the open one of these candidates that would get the widest barrel, and of equals the
+// first. Returns false if none is open.
+fn Layout.take_widest(edit self, candidates: [Size]) -> Bool {
+  var widest: Opening? = none
+  for at in candidates {
+    candidate = @candidate(at)
+    if candidate.is_probed or not candidate.blockers.is_empty() { continue }
+
+    // Sharing the stock out is slow, so it's skipped if even the candidate's best parts wouldn't
+    // win.
+    (_, best) = candidate.best else continue
+    if widest is some(so_far) and best.barrel <= so_far.barrel { continue }
+
+    opening = @opening(at) else continue
+    if widest is not some(so_far) or opening.barrel > so_far.barrel { widest = opening }
+  }
+
+  Opening { candidate, line, .. } = take widest else return false
+  @place(candidate, line)
+  true
+}
+
+// Stock goes out in the nets' order. If that would leave a pad without parts, the new one goes last
+// instead, so that it's always open if leftover parts would serve it.
+fn Layout.opening(self, candidate: Size) -> Opening? {
+  @share_out(with_number(@probed, candidate), candidate)
+    else @share_out(@line + [candidate], candidate)
+}
+
+fn with_number(sorted: [Size], candidate: Size) -> List<Size> {
+  at = sorted.partition_point(other => other < candidate)
+  sorted[..at] + [candidate] + sorted[at..]
+}
+
+// Has each candidate in the line take its best parts that are left, as if `added` were probed.
+// Returns none if one gets no parts.
+fn Layout.share_out(self, take line: List<Size>, added: Size) -> Opening? {
+  added_pad = @candidate(added).pad
+  var stock = copy @shelf.stock, barrel: Mm? = none
+  for at in line {
+    candidate = @candidate(at)
+    room = if at == added {
+      candidate.room
+    } else {
+      min(candidate.room, squared_distance(candidate.pad, added_pad))
+    }
+
+    (skip, _) = try candidate.best
+    (_, pairing) = try @shelf.best(candidate.pad, room, stock, skip)
+    stock.remove(pairing)
+    if at == added { barrel = pairing.barrel }
+  }
+
+  Opening {
+    candidate: added,
+    barrel: barrel else panic("the added candidate is in the line"),
+    line,
+  }
+}
+
+// Puts a probe on a candidate. `line` includes it.
+fn Layout.place(edit self, added: Size, take line: List<Size>) {
+  Candidate { pad, turn, least_room, .. } = copy @candidate(added)
+  @candidate(added).is_probed = true
+  @net(turn).missing -= 1
+  @probed = with_number(@probed, added)
+  @line = line
+
+  for at, edit candidate in @candidates {
+    if at == added { continue }
+    distance = squared_distance(candidate.pad, pad)
+    if distance < max(candidate.least_room, least_room) { candidate.blockers.push(added) }
+    if distance < candidate.room { candidate.set_room(distance, @shelf) }
+  }
+}
+
+fn Candidate.set_room(edit self, room: Int, shelf: Shelf) {
+  @room = room
+  @best = shelf.best(@pad, room, shelf.stock)
+}
