@@ -85,7 +85,8 @@ fn Layout.net(self, turn: Size) -> edit Demand { @nets.get(turn) else panic("eac
 fn Layout.add_probe(edit self) -> Bool {
   for turn in 0..@nets.size {
     if @net(turn).missing <= 0 { continue }
-    if @take_widest(@net(turn).candidates) { return true }
+    candidates = copy @net(turn).candidates
+    if @take_widest(candidates) or @take_by_moving(candidates) { return true }
   }
 
   false
@@ -111,6 +112,43 @@ fn Layout.take_widest(edit self, candidates: [Size]) -> Bool {
   Opening { candidate, line, .. } = take widest else return false
   @place(candidate, line)
   true
+}
+
+// Probes the first of these candidates that's too close to just one probe, if that probe can move
+// to another pad of its own net. Returns false if there's none.
+fn Layout.take_by_moving(edit self, candidates: [Size]) -> Bool {
+  for at in candidates {
+    [blocker] = @candidate(at).blockers else continue
+    if @has_room_to_move(blocker, at) and @move_aside(blocker, at) { return true }
+  }
+
+  false
+}
+
+// Whether the blocker's net has a pad that would be too close to no probe, once `added` had
+// replaced the blocker. That's much quicker to see than whether the pad would be open.
+fn Layout.has_room_to_move(self, blocker: Size, added: Size) -> Bool {
+  @net(@candidate(blocker).turn).candidates.any(at => {
+    other = @candidate(at)
+    not other.is_probed
+      and at != added
+      and other.blockers.all(each => each == blocker)
+      and not other.is_too_close(@candidate(added))
+  })
+}
+
+// Probes `added`, and moves the blocker's probe within its net. If the stock doesn't allow both, it
+// puts everything back and returns false.
+fn Layout.move_aside(edit self, blocker: Size, added: Size) -> Bool {
+  line = copy @line
+  @lift(blocker)
+  if @take_widest([added]) {
+    if @take_widest(@net(@candidate(blocker).turn).candidates) { return true }
+    @lift(added)
+  }
+
+  @place(blocker, line)
+  false
 }
 
 // Stock goes out in the nets' order. If that would leave a pad without parts, the new one goes last
@@ -153,18 +191,51 @@ fn Layout.share_out(self, take line: List<Size>, added: Size) -> Opening? {
 
 // Puts a probe on a candidate. `line` includes it.
 fn Layout.place(edit self, added: Size, take line: List<Size>) {
-  Candidate { pad, turn, least_room, .. } = copy @candidate(added)
   @candidate(added).is_probed = true
-  @net(turn).missing -= 1
+  probe = copy @candidate(added)
+  @net(probe.turn).missing -= 1
   @probed = with_number(@probed, added)
   @line = line
 
-  for at, edit candidate in @candidates {
+  for at, edit other in @candidates {
     if at == added { continue }
-    distance = squared_distance(candidate.pad, pad)
-    if distance < max(candidate.least_room, least_room) { candidate.blockers.push(added) }
-    if distance < candidate.room { candidate.set_room(distance, @shelf) }
+    if other.is_too_close(probe) { other.blockers.push(added) }
+    distance = squared_distance(other.pad, probe.pad)
+    if distance < other.room { other.set_room(distance, @shelf) }
   }
+}
+
+// Takes the probe off a candidate.
+fn Layout.lift(edit self, lifted: Size) {
+  @candidate(lifted).is_probed = false
+  probe = copy @candidate(lifted)
+  @net(probe.turn).missing += 1
+  @probed.retain(at => at != lifted)
+  @line.retain(at => at != lifted)
+
+  for at in 0..@candidates.size {
+    if @candidate(at).is_too_close(probe) { @candidate(at).blockers.retain(each => each != lifted) }
+    if squared_distance(@candidate(at).pad, probe.pad) == @candidate(at).room {
+      room = @measure_room(at)
+      @candidate(at).set_room(room, @shelf)
+    }
+  }
+}
+
+fn Layout.measure_room(self, at: Size) -> Int {
+  pad = @candidate(at).pad
+  var room = all_the_room
+  for other in @probed {
+    if other != at {
+      room = min(room, squared_distance(pad, @candidate(other).pad))
+    }
+  }
+
+  room
+}
+
+fn Candidate.is_too_close(self, other: Candidate) -> Bool {
+  squared_distance(@pad, other.pad) < max(@least_room, other.least_room)
 }
 
 fn Candidate.set_room(edit self, room: Int, shelf: Shelf) {

@@ -68,3 +68,72 @@ test "a pad is refused if its neighbor has no slimmer parts left" {
   plan = sample_inventory(stock: 1).plan_by_nets([net_at("A", [0]), net_at("B", [1.27])])
   expect probed(plan) == ["A0 P100-dome"] and unprobed(plan) == ["B0 out_of_stock"]
 }
+
+test "a probe moves aside for a later net, unless its net has no other open pad" {
+  plan = plan_of([net_at("A", [0, 10], priority: 1), net_at("B", [1.1])])
+  expect probed(plan) == ["A1 P100-dome", "B0 P100-dome"] and unprobed(plan) == ["A0 not_needed"]
+
+  full = plan_of([net_at("A", [0, 10], wanted: 2, priority: 1), net_at("B", [1.1])])
+  expect probed(full) == ["A0 P100-dome", "A1 P100-dome"]
+  expect unprobed(full) == ["B0 too_close A0 1.1"] and short_nets(full) == ["B 0 of 1"]
+}
+
+test "a probe moves aside for its own net" {
+  plan = plan_of([net_at("A", [1.1, 0, 2.2], wanted: 2)])
+  expect probed(plan) == ["A1 P75-dome", "A2 P75-dome"] and unprobed(plan) == ["A0 not_needed"]
+}
+
+test "an open pad comes before a move, and a probe moves to its widest barrel" {
+  first = net_at("A", [0, 2.5, 10], priority: 1)
+  expect probed(plan_of([first, net_at("B", [1.1, -1.27])])) == ["A0 P50-dome", "B1 P50-dome"]
+  expect probed(plan_of([first, net_at("B", [1.1])])) == ["A2 P100-dome", "B0 P100-dome"]
+}
+
+// Its other pad is narrow, so it takes the one at 2 mm even beside a probe at 0.
+fn net_at_two(priority: Int) -> BoardNet {
+  BoardNet { name: "B", pads: [gold_pad(2), gold_pad(20, 0.8)], priority }
+}
+
+test "two probes don't move for one pad" {
+  nets = [net_at("A", [0, 10], priority: 1), net_at_two(priority: 1), net_at("C", [1])]
+  expect short_nets(plan_of(nets)) == ["C 0 of 1"]
+}
+
+test "an earlier net gets the room that a later net's move frees, before any other net" {
+  // C is between A and B. D moves A away, and C then moves B before E can take B's other pad.
+  plan = plan_of([
+    net_at("A", [0, 10], priority: 4),
+    net_at_two(priority: 3),
+    net_at("C", [1], priority: 2),
+    net_at("D", [-1], priority: 1),
+    net_at("E", [20.5]),
+  ])
+
+  expect probed(plan) == ["A1 P100-dome", "B1 P75-dome", "C0 P75-dome", "D0 P75-dome"]
+}
+
+test "a move that the stock doesn't allow changes nothing" {
+  // B and A's second pad would both need the only R50.
+  nets = [net_at("A", [0, 2.4], priority: 1), net_at("B", [1.1]), net_at("C", [-10])]
+  plan = sample_inventory(stock: 1).plan_by_nets(nets)
+  expect probed(plan) == ["A0 P100-dome", "C0 P75-dome"]
+  expect unprobed(plan) == ["A1 not_needed", "B0 too_close A0 1.1"]
+}
+
+test "a late probe takes leftover parts, if its turn at the stock would leave another pad without" {
+  // There's one crown, which both C's tin and D's solder would take. C is between A and B, so it
+  // only gets room once D has moved A away.
+  sample = sample_inventory()
+  crown = Probe { ..sample.probes[1], stock: 1 }
+  inventory = Inventory([sample.probes[0], crown], sample.receptacles)
+  tin = Pad { ..gold_pad(2), finish: :immersion_tin }
+  solder = Pad { ..gold_pad(-2), finish: :hasl }
+  plan = inventory.plan_by_nets([
+    net_at("A", [0, 10], priority: 2),
+    net_at("B", [4, 20], priority: 2),
+    BoardNet { name: "C", pads: [tin], priority: 1 },
+    BoardNet { name: "D", pads: [solder] },
+  ])
+
+  expect probed(plan) == ["A1 P100-dome", "B1 P100-dome", "C0 P100-dome", "D0 P100-crown"]
+}
