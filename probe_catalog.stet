@@ -60,3 +60,23 @@ pub fn plan_fixture(pads: [Pad], limits: Limits = Limits {}) -> Plan fails Catal
 
   read_inventory(limits).plan(pads)
 }
+
+// Reads the catalog, and then picks pads and parts for the nets on one side of a board.
+pub fn plan_fixture_by_nets(nets: [BoardNet], limits: Limits = Limits {}) -> NetPlan
+    fails CatalogError uses Catalog, Pace, Clock, tasks {
+  // It reads the catalog just as `plan_fixture` does.
+  claim read_inventory.calls.size == 1
+  claim before read_inventory(given) { given == limits }
+  claim if fails CatalogError(problem) { read_inventory failed problem }
+
+  claim never uses Pace except [read_inventory]
+  claim before Catalog.probes(_) { last Pace.begin returned :allowed }
+  claim before Catalog.receptacles(_) { last Pace.begin returned :allowed }
+
+  // Each claim of `Inventory.plan_by_nets` holds of what it read.
+  claim if succeeds {
+    last read_inventory returned inventory and identical(result, inventory.plan_by_nets(nets))
+  }
+
+  read_inventory(limits).plan_by_nets(nets)
+}

@@ -1,6 +1,6 @@
 // Uses the fakes as another program's tests would.
 
-import probe_catalog { Catalog, Limits, Pad }
+import probe_catalog { BoardNet, Catalog, Limits, Pad }
 import random
 import sim
 
@@ -63,6 +63,22 @@ test "a plan keeps to its caller's max_wait"
     with Catalog = probe_catalog.throttling_catalog(3, 1m) {
   expect probe_catalog.plan_fixture(row_of_pads(1), Limits { max_wait: 50s }) fails :throttled
   expect Catalog.queries.size == 4
+}
+
+test "a plan by nets reads the catalog once, and waits out throttling"
+    with Catalog = probe_catalog.throttling_catalog(2, 10s) {
+  nets = [BoardNet { name: "GND", pads: row_of_pads(3), wanted: 2 }]
+  plan = probe_catalog.plan_fixture_by_nets(nets)
+  expect plan == probe_catalog.sample_inventory().plan_by_nets(nets) and plan.chosen.size == 2
+  expect Catalog.throttled == 1 and Catalog.queries.size == 4 + 1
+}
+
+test "a plan by nets fails if the catalog can't be read in full" {
+  nets = [BoardNet { name: "GND", pads: row_of_pads(1) }]
+  expect probe_catalog.plan_fixture_by_nets(nets, Limits { max_pages: 2 }) fails :too_many_pages
+
+  Catalog.receptacles.answer_next(:ok(:refused("wrong key")))
+  expect probe_catalog.plan_fixture_by_nets(nets) fails :refused("wrong key")
 }
 
 test "a throttling catalog answers a client that keeps to a high rate exactly"
