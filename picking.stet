@@ -9,17 +9,17 @@ type Candidate {
   // Its net's place in the order.
   turn: Size,
   least_room: Int,
-  is_probed: Bool = false,
   // The square of the distance to the nearest other probed pad.
   room: Int = all_the_room,
   // The best pairing for that room, before any stock is taken, and its place in the ranking.
   best: (Size, Pairing)?,
-  // The probed candidates that it's too close to.
+  // The probed candidates that it's too close to, and if it's probed, those that it blocks.
   blockers: List<Size> = [],
+  blocked: List<Size> = [],
 }
 
-// A net's candidates, and how many more probes it wants.
-type Demand { candidates: List<Size>, missing: Int }
+// A net's candidates, those with no probe and no blocker, and how many more probes it wants.
+type Demand { candidates: List<Size>, clear: List<Size>, missing: Int }
 
 // Candidates are numbered in the nets' order, and within a net as they were listed.
 type Layout {
@@ -58,7 +58,7 @@ fn Layout.new(inventory: Inventory, nets: [BoardNet]) -> Layout {
       })
     }
 
-    layout.nets.push(Demand { candidates, missing: net.wanted })
+    layout.nets.push(Demand { candidates, clear: candidates, missing: net.wanted })
   }
 
   layout
@@ -85,24 +85,19 @@ fn Layout.net(self, turn: Size) -> edit Demand { @nets.get(turn) else panic("eac
 fn Layout.add_probe(edit self) -> Bool {
   for turn in 0..@nets.size {
     if @net(turn).missing <= 0 { continue }
-    candidates = copy @net(turn).candidates
-    if @take_widest(candidates) or @take_by_moving(candidates) { return true }
+    if @take_widest(@net(turn).clear) or @take_by_moving(@net(turn).candidates) { return true }
   }
 
   false
 }
 
-// Probes the open one of these candidates that would get the widest barrel, and of equals the
+// Probes the open one of these clear candidates that would get the widest barrel, and of equals the
 // first. Returns false if none is open.
 fn Layout.take_widest(edit self, candidates: [Size]) -> Bool {
   var widest: Opening? = none
   for at in candidates {
-    candidate = @candidate(at)
-    if candidate.is_probed or not candidate.blockers.is_empty() { continue }
-
-    // Sharing the stock out is slow, so it's skipped if even the candidate's best parts wouldn't
-    // win.
-    (_, best) = candidate.best else continue
+    // Sharing the stock out is slow, so it's skipped if even the pad's best parts wouldn't win.
+    (_, best) = @candidate(at).best else continue
     if widest is some(so_far) and best.barrel <= so_far.barrel { continue }
 
     opening = @opening(at) else continue
@@ -128,13 +123,13 @@ fn Layout.take_by_moving(edit self, candidates: [Size]) -> Bool {
 // Whether the blocker's net has a pad that would be too close to no probe, once `added` had
 // replaced the blocker. That's much quicker to see than whether the pad would be open.
 fn Layout.has_room_to_move(self, blocker: Size, added: Size) -> Bool {
-  @net(@candidate(blocker).turn).candidates.any(at => {
-    other = @candidate(at)
-    not other.is_probed
-      and at != added
-      and other.blockers.all(each => each == blocker)
-      and not other.is_too_close(@candidate(added))
-  })
+  Candidate { turn, blocked, .. } = @candidate(blocker)
+  @net(turn).clear.any(at => not @are_too_close(at, added))
+    or blocked.any(
+      at => @candidate(at).turn == turn
+        and @candidate(at).blockers.size == 1
+        and not @are_too_close(at, added)
+    )
 }
 
 // Probes `added`, and moves the blocker's probe within its net. If the stock doesn't allow both, it
@@ -143,7 +138,7 @@ fn Layout.move_aside(edit self, blocker: Size, added: Size) -> Bool {
   line = copy @line
   @lift(blocker)
   if @take_widest([added]) {
-    if @take_widest(@net(@candidate(blocker).turn).candidates) { return true }
+    if @take_widest(@net(@candidate(blocker).turn).clear) { return true }
     @lift(added)
   }
 
@@ -166,15 +161,10 @@ fn with_number(sorted: [Size], candidate: Size) -> List<Size> {
 // Has each candidate in the line take its best parts that are left, as if `added` were probed.
 // Returns none if one gets no parts.
 fn Layout.share_out(self, take line: List<Size>, added: Size) -> Opening? {
-  added_pad = @candidate(added).pad
   var stock = copy @shelf.stock, barrel: Mm? = none
   for at in line {
     candidate = @candidate(at)
-    room = if at == added {
-      candidate.room
-    } else {
-      min(candidate.room, squared_distance(candidate.pad, added_pad))
-    }
+    room = if at == added { candidate.room } else { min(candidate.room, @distance(at, added)) }
 
     (skip, _) = try candidate.best
     (_, pairing) = try @shelf.best(candidate.pad, room, stock, skip)
@@ -191,54 +181,66 @@ fn Layout.share_out(self, take line: List<Size>, added: Size) -> Opening? {
 
 // Puts a probe on a candidate. `line` includes it.
 fn Layout.place(edit self, added: Size, take line: List<Size>) {
-  @candidate(added).is_probed = true
-  probe = copy @candidate(added)
-  @net(probe.turn).missing -= 1
+  turn = @candidate(added).turn
+  @net(turn).missing -= 1
+  @net(turn).clear.retain(at => at != added)
   @probed = with_number(@probed, added)
   @line = line
 
-  for at, edit other in @candidates {
+  for at in 0..@candidates.size {
     if at == added { continue }
-    if other.is_too_close(probe) { other.blockers.push(added) }
-    distance = squared_distance(other.pad, probe.pad)
-    if distance < other.room { other.set_room(distance, @shelf) }
+    distance = @distance(at, added)
+    if distance < @candidate(at).room { @set_room(at, distance) }
+    if not @are_too_close(at, added) { continue }
+
+    @candidate(added).blocked.push(at)
+    @candidate(at).blockers.push(added)
+    @net(@candidate(at).turn).clear.retain(each => each != at)
   }
 }
 
 // Takes the probe off a candidate.
 fn Layout.lift(edit self, lifted: Size) {
-  @candidate(lifted).is_probed = false
-  probe = copy @candidate(lifted)
-  @net(probe.turn).missing += 1
+  @net(@candidate(lifted).turn).missing += 1
+  @mark_clear(lifted)
   @probed.retain(at => at != lifted)
   @line.retain(at => at != lifted)
 
+  for at in replace(edit @candidate(lifted).blocked, []) {
+    @candidate(at).blockers.retain(each => each != lifted)
+    if @candidate(at).blockers.is_empty() { @mark_clear(at) }
+  }
+
   for at in 0..@candidates.size {
-    if @candidate(at).is_too_close(probe) { @candidate(at).blockers.retain(each => each != lifted) }
-    if squared_distance(@candidate(at).pad, probe.pad) == @candidate(at).room {
-      room = @measure_room(at)
-      @candidate(at).set_room(room, @shelf)
-    }
+    if @distance(at, lifted) == @candidate(at).room { @set_room(at, @measure_room(at)) }
   }
 }
 
+fn Layout.mark_clear(edit self, at: Size) {
+  edit net = @net(@candidate(at).turn)
+  net.clear = with_number(net.clear, at)
+}
+
 fn Layout.measure_room(self, at: Size) -> Int {
-  pad = @candidate(at).pad
   var room = all_the_room
   for other in @probed {
-    if other != at {
-      room = min(room, squared_distance(pad, @candidate(other).pad))
-    }
+    if other != at { room = min(room, @distance(at, other)) }
   }
 
   room
 }
 
-fn Candidate.is_too_close(self, other: Candidate) -> Bool {
-  squared_distance(@pad, other.pad) < max(@least_room, other.least_room)
+fn Layout.set_room(edit self, at: Size, room: Int) {
+  best = @shelf.best(@candidate(at).pad, room, @shelf.stock)
+  @candidate(at).room = room
+  @candidate(at).best = best
 }
 
-fn Candidate.set_room(edit self, room: Int, shelf: Shelf) {
-  @room = room
-  @best = shelf.best(@pad, room, shelf.stock)
+// The square of the distance between two candidates.
+fn Layout.distance(self, a: Size, b: Size) -> Int {
+  squared_distance(@candidate(a).pad, @candidate(b).pad)
+}
+
+fn Layout.are_too_close(self, a: Size, b: Size) -> Bool {
+  @distance(a, b) < max(@candidate(a).least_room, @candidate(b).least_room)
 }
