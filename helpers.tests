@@ -1,7 +1,10 @@
 // What several files' tests share.
 
-import ./probe_catalog { BoardNet, Coordinate, Diameter, Inventory, Mm, NetPlan, NetReason, Pad, PadId, Probe, Receptacle, TipStyle }
 import random
+import ./probe_catalog {
+  BoardNet, Coordinate, Diameter, Inventory, Mm, NetPlan, NetReason, Pad, PadId, Probe, Receptacle,
+  TipStyle,
+}
 
 pub fn gold_pad(x: Coordinate, diameter: Diameter = 1) -> Pad {
   Pad { name: "TP", x, y: 0, diameter, finish: :enig }
