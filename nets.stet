@@ -43,13 +43,31 @@ pub data NetPlan {
 // Picks pads for the nets on one side of a board, and chooses their parts. It makes no queries, and
 // reserves nothing.
 pub fn Inventory.plan_by_nets(self, nets: [BoardNet]) -> NetPlan uses nothing {
-  @plan_probing(nets, pick_pads(self, nets))
+  claim every a in result.chosen {
+    every b in result.chosen { a.id == b.id or not overlap(as_choice(a), as_choice(b)) }
+  }
+
+  claim every choice in result.chosen { choice.probe.tip_diameter < choice.pad.diameter }
+  claim every choice in result.chosen { barrel_fits_among(choice, result.chosen) }
+  claim has_right_parts(result.chosen, result.bill, self, nets)
+
+  plan = @plan_probing(nets, pick_pads(self, nets))
+  prove every a in plan.chosen {
+    every b in plan.chosen { a.id == b.id or not overlap(as_choice(a), as_choice(b)) }
+  } by {
+    if a.id != b.id {
+      halves_fit(span(a.receptacle), span(b.receptacle), squared_pitch(a.pad, b.pad))
+    }
+  }
+
+  plan
 }
 
 // Makes the plan in which just these pads are probed, and take their parts in this order.
 fn Inventory.plan_probing(self, nets: [BoardNet], picked: [PadId]) -> NetPlan {
-  var (chosen, bill) = @give_parts(nets, picked)
-  chosen.sort_by(choice => (choice.id.net, choice.id.index))
+  claim has_right_parts(result.chosen, result.bill, self, nets)
+
+  (chosen, bill) = @give_parts(nets, picked)
   least_rooms = chosen.map(choice => @least_room(choice.pad) else panic("a probed pad has parts"))
 
   var unserved = List<Unprobed>(), short = List<ShortNet>()
@@ -76,10 +94,27 @@ fn Inventory.plan_probing(self, nets: [BoardNet], picked: [PadId]) -> NetPlan {
   NetPlan { chosen, unserved, bill, short }
 }
 
+// Each picked pad in turn takes its best parts. They're returned in the order given.
 fn Inventory.give_parts(self, nets: [BoardNet], picked: [PadId]) -> (List<NetChoice>, Bill) {
+  claim has_right_parts(result.0, result.1, self, nets)
+
   pads = picked.map(id => find_pad(nets, id) else panic("only the nets' pads are picked"))
   var chosen = List<NetChoice>(), bill = Bill {}
   for at, id in picked {
+    invariant chosen.size == at
+    invariant every done, choice in chosen {
+      choice.id == picked[done]
+        and choice.pad == pads[done]
+        and is_listed(choice, self, nets)
+        and fits_pitch(choice.receptacle, nearest_neighbor(pads, done))
+    }
+
+    invariant every done, choice in chosen {
+      has_none_better_left(self, parts_of(choice), choice.pad, nearest_neighbor(pads, done), bill)
+    }
+
+    invariant bill_lists(bill, chosen) and is_in_stock(bill, self)
+
     Parts { probe, receptacle } = choose(self, pads[at], nearest_neighbor(pads, at), bill) catch _ {
       panic("every picked pad can have parts")
     }
@@ -87,6 +122,16 @@ fn Inventory.give_parts(self, nets: [BoardNet], picked: [PadId]) -> (List<NetCho
     bill.probes.increment(probe.number)
     bill.receptacles.increment(receptacle.number)
     chosen.push(NetChoice { id, pad: pads[at], probe, receptacle })
+  }
+
+  prove every choice in chosen { is_best_fit(choice, chosen, bill, self) } by {
+    best_for_nearest_is_best_fit(chosen.find(choice) else 0, chosen, pads, bill, self, nets)
+  }
+
+  spec served = chosen
+  chosen.sort_by(choice => (choice.id.net, choice.id.index))
+  prove every choice in chosen { is_best_fit(choice, chosen, bill, self) } by {
+    order_is_ignored(choice, served, chosen, bill, self)
   }
 
   (chosen, bill)

@@ -181,9 +181,8 @@ fn Layout.share_out(self, take line: List<Size>, added: Size) -> Opening? {
 
 // Puts a probe on a candidate. `line` includes it.
 fn Layout.place(edit self, added: Size, take line: List<Size>) {
-  turn = @candidate(added).turn
-  @net(turn).missing -= 1
-  @net(turn).clear.retain(at => at != added)
+  @net(@candidate(added).turn).missing -= 1
+  @unmark_clear(added)
   @probed = with_number(@probed, added)
   @line = line
 
@@ -195,7 +194,7 @@ fn Layout.place(edit self, added: Size, take line: List<Size>) {
 
     @candidate(added).blocked.push(at)
     @candidate(at).blockers.push(added)
-    @net(@candidate(at).turn).clear.retain(each => each != at)
+    @unmark_clear(at)
   }
 }
 
@@ -219,6 +218,11 @@ fn Layout.lift(edit self, lifted: Size) {
 fn Layout.mark_clear(edit self, at: Size) {
   edit net = @net(@candidate(at).turn)
   net.clear = with_number(net.clear, at)
+}
+
+fn Layout.unmark_clear(edit self, at: Size) {
+  edit net = @net(@candidate(at).turn)
+  net.clear.retain(each => each != at)
 }
 
 fn Layout.measure_room(self, at: Size) -> Int {

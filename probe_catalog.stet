@@ -11,7 +11,7 @@ import tasks
 import time
 import web
 
-part pads, parts, choosing, planning, shelf, picking, nets, pacing, catalog, http_catalog
+part pads, parts, choosing, planning, shelf, picking, nets, net_rules, pacing, catalog, http_catalog
 
 must only panic explicitly
 
