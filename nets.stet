@@ -50,6 +50,18 @@ pub fn Inventory.plan_by_nets(self, nets: [BoardNet]) -> NetPlan uses nothing {
   claim every choice in result.chosen { choice.probe.tip_diameter < choice.pad.diameter }
   claim every choice in result.chosen { barrel_fits_among(choice, result.chosen) }
   claim has_right_parts(result.chosen, result.bill, self, nets)
+  claim every refusal in result.unserved {
+    is_explained(refusal, result.chosen, result.bill, self, nets)
+  }
+
+  claim every id: PadId {
+    answers_for_pad(result.chosen, result.unserved, id) == if is_in(id, nets) { 1 } else { 0 }
+  }
+
+  claim every at, net in nets { probes_of_net(result.chosen, at) <= net.wanted }
+  claim lists_short_nets(result.short, result.chosen, nets)
+  claim is_in_order(result.chosen.map(choice => choice.id))
+  claim is_in_order(result.unserved.map(refusal => refusal.id))
 
   plan = @plan_probing(nets, pick_pads(self, nets))
   prove every a in plan.chosen {
@@ -66,12 +78,39 @@ pub fn Inventory.plan_by_nets(self, nets: [BoardNet]) -> NetPlan uses nothing {
 // Makes the plan in which just these pads are probed, and take their parts in this order.
 fn Inventory.plan_probing(self, nets: [BoardNet], picked: [PadId]) -> NetPlan {
   claim has_right_parts(result.chosen, result.bill, self, nets)
+  claim every refusal in result.unserved {
+    is_explained(refusal, result.chosen, result.bill, self, nets)
+  }
+
+  claim every id: PadId {
+    answers_for_pad(result.chosen, result.unserved, id) == if is_in(id, nets) { 1 } else { 0 }
+  }
+
+  claim every at, net in nets { probes_of_net(result.chosen, at) <= net.wanted }
+  claim lists_short_nets(result.short, result.chosen, nets)
+  claim is_in_order(result.chosen.map(choice => choice.id))
+  claim is_in_order(result.unserved.map(refusal => refusal.id))
 
   (chosen, bill) = @give_parts(nets, picked)
   least_rooms = chosen.map(choice => @least_room(choice.pad) else panic("a probed pad has parts"))
 
   var unserved = List<Unprobed>(), short = List<ShortNet>()
   for at, net in nets {
+    invariant every refusal in unserved { is_explained(refusal, chosen, bill, self, nets) }
+    invariant every id: PadId {
+      unserved.count(refusal => refusal.id == id)
+        == if is_in(id, nets) and id.net < at and not chosen.any(choice => choice.id == id) {
+          1
+        } else {
+          0
+        }
+    }
+
+    invariant every refusal in unserved { refusal.id.net < at }
+    invariant is_in_order(unserved.map(refusal => refusal.id))
+    invariant every done in 0..at { probes_of_net(chosen, done) <= nets[done].wanted }
+    invariant lists_short_nets(short, chosen, nets[..at])
+
     got = chosen.count(choice => choice.id.net == at)
     if got > net.wanted { panic("no net is picked more pads than it wants") }
     if got < net.wanted {
@@ -79,6 +118,21 @@ fn Inventory.plan_probing(self, nets: [BoardNet], picked: [PadId]) -> NetPlan {
     }
 
     for index, pad in net.pads {
+      invariant every refusal in unserved { is_explained(refusal, chosen, bill, self, nets) }
+      invariant every id: PadId {
+        unserved.count(refusal => refusal.id == id)
+          == if is_in(id, nets)
+              and is_before(id, at, index)
+              and not chosen.any(choice => choice.id == id) {
+                1
+              } else {
+                0
+              }
+      }
+
+      invariant every refusal in unserved { is_before(refusal.id, at, index) }
+      invariant is_in_order(unserved.map(refusal => refusal.id))
+
       id = PadId { net: at, index }
       if chosen.any(choice => choice.id == id) { continue }
       reason: NetReason = if got == net.wanted {
@@ -97,6 +151,8 @@ fn Inventory.plan_probing(self, nets: [BoardNet], picked: [PadId]) -> NetPlan {
 // Each picked pad in turn takes its best parts. They're returned in the order given.
 fn Inventory.give_parts(self, nets: [BoardNet], picked: [PadId]) -> (List<NetChoice>, Bill) {
   claim has_right_parts(result.0, result.1, self, nets)
+  claim every id: PadId { result.0.count(choice => choice.id == id) <= 1 }
+  claim is_in_order(result.0.map(choice => choice.id))
 
   pads = picked.map(id => find_pad(nets, id) else panic("only the nets' pads are picked"))
   var chosen = List<NetChoice>(), bill = Bill {}
@@ -113,10 +169,15 @@ fn Inventory.give_parts(self, nets: [BoardNet], picked: [PadId]) -> (List<NetCho
       has_none_better_left(self, parts_of(choice), choice.pad, nearest_neighbor(pads, done), bill)
     }
 
+    invariant every each: PadId { chosen.count(choice => choice.id == each) <= 1 }
     invariant bill_lists(bill, chosen) and is_in_stock(bill, self)
 
     Parts { probe, receptacle } = choose(self, pads[at], nearest_neighbor(pads, at), bill) catch _ {
       panic("every picked pad can have parts")
+    }
+
+    prove every done, choice in chosen { choice.id != id } by {
+      fits_each_distance(receptacle, pads, at, done)
     }
 
     bill.probes.increment(probe.number)
@@ -148,22 +209,60 @@ fn Inventory.why_unprobed(
   bill: Bill,
 ) -> NetReason {
   require least_rooms.size == chosen.size
+  proved require every at, other in chosen { is_least_room(least_rooms[at], self, other.pad) }
+  proved require every other in chosen { has_parts(other, self) }
+  proved require is_in_order(chosen.map(choice => choice.id))
+
+  claim is_first_reason(result, pad, chosen, self)
+  claim not leftovers_would_serve(pad, chosen, bill, self)
 
   least = @least_room(pad) else return @why_no_parts(pad)
-  distances = chosen.map(other => squared_distance(pad, other.pad))
-  in_the_way =
-    List.filled_by(chosen.size, at => at).filter(at => distances[at] < max(least, least_rooms[at]))
-  if in_the_way.min_by(at => distances[at]) is some(nearest) {
-    pitch = Mm.units(distances[nearest].isqrt())
-    return :too_close(NetNeighbor { id: chosen[nearest].id, pitch })
+  rooms = least_rooms.map(room => max(room, least))
+  prove every at, other in chosen {
+    clash(pad, other.pad, self) == (squared_pitch(pad, other.pad) < rooms[at])
+  }
+
+  if nearest_within(pad, chosen, rooms) is some(at) {
+    pitch = Mm.units(squared_distance(pad, chosen[at].pad).isqrt())
+    prove every other in chosen {
+      not clash(pad, other.pad, self) or not is_nearer(other, chosen[at], pad)
+    }
+
+    prove is_nearest_clash(NetNeighbor { id: chosen[at].id, pitch }, pad, chosen, self)
+    return :too_close(NetNeighbor { id: chosen[at].id, pitch })
   }
 
   if @leftovers_serve(pad, chosen, bill) { panic("no net is left short of an open pad") }
   :out_of_stock
 }
 
+// Finds the nearest chosen pad that's closer than its entry in `rooms`, and of equals the first.
+fn nearest_within(pad: Pad, chosen: [NetChoice], rooms: [Int]) -> Size? {
+  require rooms.size == chosen.size
+
+  claim if result is some(at) {
+    at < chosen.size and squared_pitch(pad, chosen[at].pad) < rooms[at]
+  }
+
+  claim every index, other in chosen {
+    if squared_pitch(pad, other.pad) < rooms[index] {
+      result is some(at)
+        and (squared_pitch(pad, chosen[at].pad), at) <= (squared_pitch(pad, other.pad), index)
+    }
+  }
+
+  distances = chosen.map(other => squared_distance(pad, other.pad))
+  List
+    .filled_by(chosen.size, at => at)
+    .filter(at => distances[at] < rooms[at])
+    .min_by(at => (distances[at], at))
+}
+
 // The reason for a pad that no listed parts would do for, even if it were alone.
 fn Inventory.why_no_parts(self, pad: Pad) -> NetReason {
+  claim result is :no_suitable_tip | :pad_too_small(_) | :no_receptacle
+  claim is_first_reason(result, pad, [], self)
+
   _ = choose(self, pad, none, Bill {}) catch reason {
     match reason {
       :no_suitable_tip => return :no_suitable_tip
@@ -178,8 +277,12 @@ fn Inventory.why_no_parts(self, pad: Pad) -> NetReason {
 
 // Whether parts that the bill leaves would serve the pad, with no change to any chosen parts.
 fn Inventory.leftovers_serve(self, pad: Pad, chosen: [NetChoice], bill: Bill) -> Bool {
+  claim result or not leftovers_would_serve(pad, chosen, bill, self)
+
   var room = all_the_room
-  for other in chosen {
+  for at, other in chosen {
+    invariant room == all_the_room or chosen[..at].any(seen => squared_pitch(pad, seen.pad) == room)
+
     distance = squared_distance(pad, other.pad)
     if other.receptacle.room() > distance { return false }
     room = min(room, distance)
@@ -196,16 +299,30 @@ fn Inventory.probes_for(self, pad: Pad) -> List<Probe> {
 
 // The least room that any listed parts for the pad need, whatever their stock.
 fn Inventory.least_room(self, pad: Pad) -> Int? {
+  claim if result is some(room) { is_least_room(room, self, pad) }
+  claim (result is not none) == lists_parts(self, pad, none)
+
+  slimmest = slimmest_by_series(@probes_for(pad))
+  @receptacles
+    .filter(receptacle => holds_one(receptacle, slimmest))
+    .map(receptacle => receptacle.room())
+    .min()
+}
+
+// The diameter of each series' slimmest barrel, which saves trying every probe in a receptacle.
+fn slimmest_by_series(probes: [Probe]) -> Map<Text, Mm> {
+  claim every receptacle: Receptacle {
+    holds_one(receptacle, result) == any probe in probes { holds(receptacle, probe) }
+  }
+
   var slimmest = Map<Text, Mm>()
-  for Probe { series, barrel_diameter, .. } in @probes_for(pad) {
+  for Probe { series, barrel_diameter, .. } in probes {
     slimmest[series] = min(slimmest.get(series) else barrel_diameter, barrel_diameter)
   }
 
-  @receptacles
-    .filter(
-      receptacle => slimmest.get(receptacle.series) is some(barrel)
-        and barrel <= receptacle.diameter
-    )
-    .map(receptacle => receptacle.room())
-    .min()
+  slimmest
+}
+
+fn holds_one(receptacle: Receptacle, slimmest: Map<Text, Mm>) -> Bool {
+  slimmest.get(receptacle.series) is some(barrel) and barrel <= receptacle.diameter
 }

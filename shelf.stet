@@ -59,6 +59,8 @@ fn with_places<T: Owned + Copy>(items: [T]) -> List<(Size, T)> {
 
 // The square of the least pitch that a receptacle fits, which compares with a `squared_distance`.
 fn Receptacle.room(self) -> Int {
+  claim result == square(span(self))
+
   pitch = @footprint().units
   pitch * pitch
 }
