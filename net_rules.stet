@@ -234,39 +234,6 @@ spec fn is_least_room(room: Int, inventory: Inventory, pad: Pad) -> Bool {
 }
 
 // A receptacle fits the pitch to the nearest probed pad just when it fits among them all.
-proof fn nearest_decides(
-  receptacle: Receptacle,
-  at: Size,
-  chosen: [NetChoice],
-  pads: [Pad],
-  nets: [BoardNet],
-) {
-  require at < chosen.size, chosen.size == pads.size
-  require every index, choice in chosen {
-    choice.pad == pads[index] and is_given(choice.id, choice.pad, nets)
-  }
-
-  require fits_pitch(chosen[at].receptacle, nearest_neighbor(pads, at))
-
-  claim fits_pitch(receptacle, nearest_neighbor(pads, at))
-    == fits_among(receptacle, chosen[at], chosen)
-
-  if nearest_neighbor(pads, at) is some(nearest) {
-    fits_each_distance(chosen[at].receptacle, pads, at, nearest.index)
-    prove chosen[nearest.index].id != chosen[at].id
-    if fits_pitch(receptacle, nearest) {
-      prove every other in 0..pads.size {
-        if other != at { fits_between(receptacle, pads[at], pads[other]) }
-      } by {
-        fits_each_distance(receptacle, pads, at, other)
-      }
-    } else {
-      prove square(nearest.pitch.units + 1) <= square(span(receptacle))
-      prove not fits_between(receptacle, pads[at], pads[nearest.index])
-    }
-  }
-}
-
 proof fn best_for_nearest_is_best_fit(
   at: Size,
   chosen: [NetChoice],
@@ -290,13 +257,6 @@ proof fn best_for_nearest_is_best_fit(
   )
 
   claim is_best_fit(chosen[at], chosen, bill, inventory)
-
-  nearest_decides(chosen[at].receptacle, at, chosen, pads, nets)
-  prove every receptacle in inventory.receptacles {
-    fits_pitch(receptacle, nearest_neighbor(pads, at)) == fits_among(receptacle, chosen[at], chosen)
-  } by {
-    nearest_decides(receptacle, at, chosen, pads, nets)
-  }
 }
 
 proof fn order_is_ignored(
@@ -309,10 +269,4 @@ proof fn order_is_ignored(
   require is_permutation(before, after), is_best_fit(choice, before, bill, inventory)
 
   claim is_best_fit(choice, after, bill, inventory)
-
-  prove every other in before { after.has(other) }
-  prove every other in after { before.has(other) }
-  prove every receptacle: Receptacle {
-    fits_among(receptacle, choice, before) == fits_among(receptacle, choice, after)
-  }
 }

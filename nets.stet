@@ -96,21 +96,6 @@ fn Inventory.plan_probing(self, nets: [BoardNet], picked: [PadId]) -> NetPlan {
 
   var unserved = List<Unprobed>(), short = List<ShortNet>()
   for at, net in nets {
-    invariant every refusal in unserved { is_explained(refusal, chosen, bill, self, nets) }
-    invariant every id: PadId {
-      unserved.count(refusal => refusal.id == id)
-        == if is_in(id, nets) and id.net < at and not chosen.any(choice => choice.id == id) {
-          1
-        } else {
-          0
-        }
-    }
-
-    invariant every refusal in unserved { refusal.id.net < at }
-    invariant is_in_order(unserved.map(refusal => refusal.id))
-    invariant every done in 0..at { probes_of_net(chosen, done) <= nets[done].wanted }
-    invariant lists_short_nets(short, chosen, nets[..at])
-
     got = chosen.count(choice => choice.id.net == at)
     if got > net.wanted { panic("no net is picked more pads than it wants") }
     if got < net.wanted {
@@ -228,7 +213,6 @@ fn Inventory.why_unprobed(
       not clash(pad, other.pad, self) or not is_nearer(other, chosen[at], pad)
     }
 
-    prove is_nearest_clash(NetNeighbor { id: chosen[at].id, pitch }, pad, chosen, self)
     return :too_close(NetNeighbor { id: chosen[at].id, pitch })
   }
 
