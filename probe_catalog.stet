@@ -11,7 +11,18 @@ import tasks
 import time
 import web
 
-part pads, parts, choosing, planning, shelf, picking, nets, net_rules, pacing, catalog, http_catalog
+part pads
+part parts
+part choosing
+part planning
+part shelf
+part picking
+part nets
+part net_reasons
+part net_rules
+part pacing
+part catalog
+part http_catalog
 
 must only panic explicitly
 
