@@ -2,6 +2,7 @@
 
 ## Open questions about the spec
 - **By nets, should a probe move for a pad that only sold-out parts would fit beside it?** Here it doesn't. "Too close" goes by the listed parts, as it does in the reason `too_close`, so that pad gets `out_of_stock` and the probe stays.
+- **Is rule 9 measured against a board with none of the lower nets?** Here it is. A lower net's move can free a pad for a higher net, which then gains a probe, and another lower net can prevent that move. So taking off just some of the lower nets can give a net more. Ruling that out would mean leaving it short beside an open pad, against rule 8.
 
 ## Rules that must always hold
 The first seven hold for a plan by pads and for a plan by nets.

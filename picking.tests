@@ -112,6 +112,19 @@ test "an earlier net gets the room that a later net's move frees, before any oth
   expect probed(plan) == ["A1 P100-dome", "B1 P75-dome", "C0 P75-dome", "D0 P75-dome"]
 }
 
+test "a lower net can keep a net from gaining by another's move, but leaves it what it had" {
+  higher = [
+    net_at("A", [0, 10], priority: 4),
+    net_at_two(priority: 3),
+    net_at("C", [1], priority: 2),
+  ]
+  mover = net_at("D", [-1])
+  expect short_nets(plan_of(higher)) == ["C 0 of 1"]
+  expect short_nets(plan_of(higher + [mover])) == []
+  expect short_nets(plan_of(higher + [mover, net_at("E", [10.5], priority: 1)]))
+    == ["C 0 of 1", "D 0 of 1"]
+}
+
 test "a move that the stock doesn't allow changes nothing" {
   // B and A's second pad would both need the only R50.
   nets = [net_at("A", [0, 2.4], priority: 1), net_at("B", [1.1]), net_at("C", [-10])]
