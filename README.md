@@ -1,6 +1,6 @@
 # probe_catalog
 
-A Stet package that picks a spring probe and a receptacle for each test pad of a bed-of-nails fixture, from a supplier's catalog. It returns the chosen parts, a bill of materials, and each pad that it couldn't serve, with the reason. It comes with fakes of the catalog for your tests.
+A Stet package that picks a spring probe and a receptacle for each test pad of a bed-of-nails fixture, from a supplier's catalog. It returns the chosen parts, a bill of materials, and each pad that it couldn't serve, with the reason. Given nets, it also picks which of their pads to probe. It comes with fakes of the catalog for your tests.
 
 ## Using it
 Add the package, and put `may use Clock, tasks, grants.Site` below its entry in package.stet. Your program's limits there also have to allow the supplier's host, as in `may connect to 127.0.0.1:8000`.
@@ -60,6 +60,46 @@ An unserved pad gets the first of these reasons that applies: `no_suitable_tip`,
 
 Planning 10,000 pads from 5,000 probes takes about 3 seconds. The time grows with the square of the pads, so 100,000 take about half a minute, even from a small catalog.
 
+## Planning by nets
+If any of a net's pads would do, give them all, and the package picks among them. Call `plan_fixture_by_nets(nets)` in place of `plan_fixture(pads)`, with the same providers, `Limits` and errors. If you've already read an inventory, call its `plan_by_nets(nets)`.
+
+```stet
+import fixtures/probe_catalog { BoardNet, Coordinate, Pad }
+
+fn pad(name: Str, x: Coordinate) -> Pad { Pad { name, x, y: 0, diameter: 1, finish: :enig } }
+
+test "a probe moves aside for another net" with probe_catalog {
+  // By default, a net wants one probe and has priority 0.
+  nets = [
+    BoardNet { name: "RESET", pads: [pad("TP1", 0), pad("TP2", 10)], priority: 1 },
+    BoardNet { name: "SWDIO", pads: [pad("TP3", 1.1)] },
+    BoardNet { name: "GND", pads: [pad("TP4", 20), pad("TP5", 21)], wanted: 2 },
+  ]
+
+  plan = probe_catalog.plan_fixture_by_nets(nets)
+  expect plan.chosen.map(choice => "{nets[choice.id.net].name} at {choice.pad.name}")
+    == ["RESET at TP2", "SWDIO at TP3", "GND at TP4"]
+  expect plan.unserved[0].pad.name == "TP1" and plan.unserved[0].reason == :not_needed
+  expect plan.unserved[1].reason is :too_close(near) and near.pitch == 1
+  expect plan.short.map(net => "{net.name} has {net.got} of {net.wanted}") == ["GND has 1 of 2"]
+  expect plan.bill.probes["P100-dome"] == 3
+}
+```
+
+The plan has `chosen`, `unserved` and `short`, each in the order given, and the `bill`. A pad's `id` has its net's place in your list, as `net`, and its own place in that net, as `index`. A short net keeps what it got.
+
+Only probed pads take room, so a pad's pitch is to the nearest probed pad. A pad is *open* if it and every probed pad can have parts once it's added, and they change to slimmer parts to allow that.
+
+Nets go by higher priority, then by the fewest spare pads, and then as given. A net's spare pads are those that would be served if alone on the board, less the probes that it wants. Each probe goes to the first short net that can take one, in the first of these ways that works:
+1. It takes its open pad that would get the widest barrel, and of equals the first listed.
+2. It takes its first listed pad that's too close to just one probe, if that probe's net would then have another open pad. That probe moves there, picking as in 1.
+
+In the end, each probed pad has the best parts that are left for it. Scarce stock goes to the earlier nets, but a pad that's picked late takes what's left if its turn would leave another probe without parts.
+
+An unprobed pad is `not_needed` if its net has all its probes, and otherwise gets the first reason above that applies, as a `NetReason`. Here `too_close` means that no listed parts for this pad, or none for a probed pad, fit the pitch between the two. It names the nearest such pad. `out_of_stock` may also mean that a probed neighbor has no slimmer parts left.
+
+A crowded board of 2,000 nets and 5,000 pads takes about 0.1 seconds with the sample catalog, and about 1 with 5,000 probes. The time grows with the square of the pads, so 100,000 take over a minute. It's slower when a part runs out partway, since the pads that it holds up are tried again after each probe. That board then takes up to about 6 seconds, or 13 if one net wants 100 of its 1,000 pads, and minutes if one wants thousands.
+
 ## The catalog
 `HttpCatalog` asks for `GET /probes` and `GET /receptacles`, and for each later page adds `?cursor=` with the last answer's `next`. The last page has no `next`. A receptacle's `diameter` covers its hole. Stet's grants limit a page to 16 MiB, and a path with its cursor to 2,000 bytes.
 
@@ -73,6 +113,7 @@ For a supplier with another API, write your own provider of the port `Catalog`, 
 - A plan is for one side of one board, and its pads are round. For another shape, give the largest circle that fits inside it. A length has at most four decimal places, and is at most 100 m.
 - The clearance is a ring around each receptacle, so two holes are kept apart by the sum of theirs. If your supplier means the whole wall between two holes, plans have more room than they need.
 - A receptacle has to fit the whole pitch, even if its neighbor is slimmer. When you plan by pads, two that are too close are both refused.
+- Planning by nets moves one probe at a time, so a net can be short though some other choice of pads would serve every net.
 - Scarce stock isn't shared at its best. A pad with plenty of room can take the last slim receptacle, though a wider one is in stock, and a crowded pad then gets `out_of_stock`. Nothing is reserved, so two plans may count on the same stock.
 - You give the rate, from the supplier's terms. Each `Pace` counts from zero, so two processes, or one that's restarted at once, can together exceed it.
 - A query that got no answer keeps its turn for a minute, which holds up the next one if the rate has no other room. One that reaches the supplier later still can exceed the rate.
@@ -100,9 +141,9 @@ test "it's throttled" with probe_catalog, Catalog = probe_catalog.throttling_cat
 `Catalog.sell_out(number)` empties one part's stock, and `FakeCatalog { inventory }` lists parts of your own. probe_catalog.fakes describes the sample parts.
 
 ## What's proved
-`plan_fixture` reads the catalog once, under your `Limits`, and plans all of your pads from what it read. It fails only if the reading does.
+`plan_fixture` reads the catalog once, under your `Limits`, and plans all of your pads from what it read. It fails only if the reading does. The same goes for `plan_fixture_by_nets` and your nets.
 
-**A plan,** for any pads and whatever parts were read:
+**A plan by pads,** for any pads and whatever parts were read:
 - No two chosen receptacles overlap, counting each one's drilling clearance.
 - Every chosen tip is narrower than its pad, and is one that the table above gives for its finish. The proofs read their own copy of that table, and a test compares it with this page.
 - Every chosen probe and receptacle is one that was read, and the two are of the same series. The barrel is no wider than its receptacle, or than the pitch to the nearest pad.
@@ -111,9 +152,17 @@ test "it's throttled" with probe_catalog, Catalog = probe_catalog.throttling_cat
 - The bill's quantities are those of the chosen parts, and none is more than the listed stock.
 - The order for serving pads has those with the fewest usable probes first, and equal ones as they were given. That scarce parts are then handed out in that order is only tested, against a slow model. It doesn't always serve as many pads as it could, so `out_of_stock` may mean that a pad which had other options took the part.
 
+**A plan by nets,** for any nets and whatever parts were read:
+- The rules above for overlaps, tips, barrels, listed parts and the bill all hold, with the pitch measured to the nearest probed pad.
+- Once the bill is taken out of the stock, no parts are left that would be better for a probed pad.
+- Each pad gets exactly one probe or one reason, which is the first that applies. `too_close` names the right pad and pitch. `out_of_stock` is proved to mean that parts are listed, no probe is too close, and leftover parts wouldn't serve the pad beside the probes as they stand.
+- `short` has just the nets that lack probes, with the right counts. All three lists are in the order given.
+
+The search that picks the pads isn't proved. Its answer is checked on every call, and the call panics unless every picked pad has parts, no net has more probes than it wants, and leftover parts would serve no pad of a short net beside the probes as they stand. The rules above rest on that check.
+
 **The rate:**
 - The package only queries the catalog while it holds a turn, and makes one query in a turn. `HttpCatalog` sends at most one request for a query.
-- `plan_fixture` takes its turns from your `Pace`, and gives each one back once. A query that got no answer, as after a timeout, a cancel or a `lost`, keeps its turn for a minute more. Nothing but review stops a function that's added to the package from abandoning another reader's turn.
+- Both ways of planning take their turns from your `Pace`, and give each one back once. A query that got no answer, as after a timeout, a cancel or a `lost`, keeps its turn for a minute more. Nothing but review stops a function that's added to the package from abandoning another reader's turn.
 - No period of the stated length overlaps more turns from one `Pace` than the stated rate allows, however long each lasts.
 - A wait that the catalog asks for starts a pause at least that long, before the reader tries again or gives up. No reader gets a turn during a pause, and no pause is ever shortened.
 - A reader only gets a turn if that leaves one for each reader that has waited longer.
@@ -128,6 +177,9 @@ So the catalog gets queries within its rate if each arrives during its turn. One
 These start at the answers of the port `Catalog`. The proofs also take the claims of Stet's own library as given, including those of its rate limiter.
 
 ## What's only tested
+- Which pads are picked by nets, which nets get scarce parts, and that the check of the search never panics. Whole plans are compared with a slow model's.
+- That a net gets at least as many probes as it would with all the nets of lower priority off the board.
+- That a crowded board of 2,000 nets takes under 10 seconds.
 - That the one-line function `ask_once` passes each cursor and answer along unchanged. The proofs about pages and pauses stop on either side of it.
 - That `HttpCatalog` turns a response into the right answer: the JSON, the cursors, each status, Retry-After and which requests are `lost`.
 - That a read succeeds when the catalog answers, and which error it gives otherwise. That includes the retries, their doubling waits, `max_wait` and canceling.
