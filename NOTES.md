@@ -1,21 +1,22 @@
 # Notes
 
 ## Open questions about the spec
-- **By nets, should a probe move for a pad that only sold-out parts would fit beside it?** Here it doesn't. "Too close" goes by the listed parts, as it does in the reason `too_close`, so that pad gets `out_of_stock` and the probe stays.
-- **Is rule 9 measured against a board with none of the lower nets?** Here it is. A lower net's move can free a pad for a higher net, which then gains a probe, and another lower net can prevent that move. So taking off just some of the lower nets can give a net more. Ruling that out would mean leaving it short beside an open pad, against rule 8.
+- **What if the supplier has too few of a probe for all its spares?** The ticket gives each probe its percentage, but rule 5 keeps the bill within the stock, and spares mustn't change the chosen parts. Here the probe gets only the spares that are left, which may be none, and the plan doesn't flag that. Should it, or may a bill order more than is in stock?
 
 ## Rules that must always hold
-The first seven hold for a plan by pads and for a plan by nets.
+Rules 8 and 9 are for a plan by nets, and the others are for both kinds of plan.
 
 1. No two of my receptacles overlap, counting the catalog's drilling clearance.
 2. Every tip is narrower than its pad, and suits the pad's finish.
 3. Each of my pads gets exactly one probe or one reason, and the reason is true.
 4. Every probe goes into the receptacle that comes with it, and its barrel fits the pitch. By nets, that's the pitch to the nearest probed pad.
-5. The bill of materials lists exactly the chosen parts, and never more than the supplier has.
+5. The bill of materials lists exactly the chosen parts and the spares that the plan gives, and never more than the supplier has.
 6. The catalog is never queried faster than its stated rate.
 7. A catalog that couldn't be read in full never passes for one that lacks parts.
 8. No net gets more probes than it wants, and none is left short while leftover parts would serve one of its pads beside the other probes as they stand.
-9. A net never gets fewer probes because nets of lower priority are on the board. It gets at least what it would with all of those taken off.
+9. A net never gets fewer probes because nets of lower priority are on the board. It gets at least what it would on a board that has none of them.
+10. Asking for spares never changes which pads are probed, their parts, any reason, or the short nets.
+11. A program that doesn't ask for spares builds and answers as it did before there were any. So a plan and a bill gain no fields, which would break its patterns, and planning gains no failures.
 
 ## Other rules
 - The drilling clearance is a ring around each receptacle, so the board between two holes is at least the sum of their clearances. Two receptacles whose clearances just touch don't overlap.
@@ -30,8 +31,12 @@ The first seven hold for a plan by pads and for a plan by nets.
 - By nets, only probed pads take room. Nets go by priority, then by the fewest spare pads, and then as given. Each probe goes to the first short net that can take one, on its open pad with the widest barrel, or else by moving the one probe that's in a pad's way.
 - By nets, the probed pads take their parts in the nets' order, and within a net as listed. If that would leave one without, they keep the order that they had, and the new pad goes last. A pad is only open if one of those two ways serves them all, so no probe is ever taken away.
 - A net's priority may be negative, and so may its count of spare pads. A pad whose parts are all sold out isn't spare.
+- By nets, a probe only moves for a pad that's too close to it by the listed parts. If only sold-out parts would fit the pad beside it, the probe stays, and the pad gets `out_of_stock`.
+- Taking off just some of the nets of lower priority can give a net more probes, since one lower net's move can free a pad for it, and another can prevent that move.
 - By nets, `out_of_stock` may also mean that a probed neighbor would need slimmer parts, and none are left.
 - After the barrel and the tip's style, ties go to the wider tip and then the first part number. The probe gets the slimmest receptacle that's left for it.
+- Spares are a whole percentage from 0 to 100, by default 0, and any other is refused before the catalog is read. Each probe's part number gets that share of the number chosen, rounded up, or all that's left of it if that's less. No other part makes up the difference, and receptacles get no spares.
+- A plan's list of spares is what its bill has beyond the chosen probes, and leaves out a part number that has none.
 - Planning reserves and orders nothing, so two plans may count on the same stock.
 - The caller copies the catalog's rate from the supplier's terms. Each `Pace` counts from zero, so the rate isn't kept across processes or restarts.
 - A Retry-After is obeyed however long it is.
