@@ -17,7 +17,7 @@ pub type Reason =
   // Parts that would do are listed, but they're sold out or went to other pads.
   | out_of_stock
 
-// How many of each part to order, by part number.
+// How many of each part to order, by part number. A probe's quantity includes its spares.
 pub data Bill { probes: Map<Text, Int> = Map(), receptacles: Map<Text, Int> = Map() }
 
 spec fn suits(probe: Probe, pad: Pad) -> Bool { promised_tips(pad.finish).has(probe.tip) }

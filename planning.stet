@@ -74,7 +74,7 @@ spec fn is_in_stock(bill: Bill, inventory: Inventory) -> Bool {
 }
 
 // Chooses parts for the pads on one side of a board. It makes no queries, and reserves nothing.
-pub fn Inventory.plan(self, pads: [Pad]) -> Plan uses nothing {
+pub fn Inventory.plan(self, pads: [Pad], spare_percent: SparePercent = 0) -> Plan uses nothing {
   claim every a in result.chosen {
     every b in result.chosen { a.index == b.index or not overlap(a, b) }
   }
@@ -90,6 +90,12 @@ pub fn Inventory.plan(self, pads: [Pad]) -> Plan uses nothing {
   claim bill_is_exact(result)
   claim is_in_stock(result.bill, self)
 
+  var plan = @plan_without_spares(pads)
+  plan.bill = @with_spares(plan.bill, spare_percent)
+  plan
+}
+
+fn Inventory.plan_without_spares(self, pads: [Pad]) -> Plan {
   neighbors = List.filled_by(pads.size, index => nearest_neighbor(pads, index))
   order = @serving_order(pads, neighbors)
 

@@ -20,6 +20,7 @@ part picking
 part nets
 part net_reasons
 part net_rules
+part spares
 part pacing
 part catalog
 part http_catalog
@@ -35,8 +36,11 @@ claim never uses Pace.begin except [ask_for_probes, ask_for_receptacles]
 claim never uses Pace.end except [ask_for_probes, ask_for_receptacles]
 
 // Reads the catalog, and chooses parts for the pads on one side of a board.
-pub fn plan_fixture(pads: [Pad], limits: Limits = Limits {}) -> Plan fails CatalogError
-    uses Catalog, Pace, Clock, tasks {
+pub fn plan_fixture(
+  pads: [Pad],
+  limits: Limits = Limits {},
+  spare_percent: SparePercent = 0,
+) -> Plan fails CatalogError uses Catalog, Pace, Clock, tasks {
   // It reads the catalog once, under the caller's limits, and fails only as that does.
   claim read_inventory.calls.size == 1
   claim before read_inventory(given) { given == limits }
@@ -49,7 +53,8 @@ pub fn plan_fixture(pads: [Pad], limits: Limits = Limits {}) -> Plan fails Catal
 
   // It plans all of the pads from what it read, so each claim of `Inventory.plan` holds of it.
   claim if succeeds {
-    last read_inventory returned inventory and identical(result, inventory.plan(pads))
+    last read_inventory returned inventory
+      and identical(result, inventory.plan(pads, spare_percent))
   }
 
   // The spec's rules for a plan, as its caller sees them.
@@ -69,7 +74,7 @@ pub fn plan_fixture(pads: [Pad], limits: Limits = Limits {}) -> Plan fails Catal
     every index in 0..pads.size { answers_for(result, index) == 1 }
   }
 
-  read_inventory(limits).plan(pads)
+  read_inventory(limits).plan(pads, spare_percent)
 }
 
 // Reads the catalog, and then picks pads and parts for the nets on one side of a board.
