@@ -42,7 +42,8 @@ pub data NetPlan {
 
 // Picks pads for the nets on one side of a board, and chooses their parts. It makes no queries, and
 // reserves nothing.
-pub fn Inventory.plan_by_nets(self, nets: [BoardNet]) -> NetPlan uses nothing {
+pub fn Inventory.plan_by_nets(self, nets: [BoardNet], spare_percent: SparePercent = 0) -> NetPlan
+    uses nothing {
   claim every a in result.chosen {
     every b in result.chosen { a.id == b.id or not overlap(as_choice(a), as_choice(b)) }
   }
@@ -63,7 +64,7 @@ pub fn Inventory.plan_by_nets(self, nets: [BoardNet]) -> NetPlan uses nothing {
   claim is_in_order(result.chosen.map(choice => choice.id))
   claim is_in_order(result.unserved.map(refusal => refusal.id))
 
-  plan = @plan_probing(nets, pick_pads(self, nets))
+  var plan = @plan_probing(nets, pick_pads(self, nets))
   prove every a in plan.chosen {
     every b in plan.chosen { a.id == b.id or not overlap(as_choice(a), as_choice(b)) }
   } by {
@@ -72,6 +73,7 @@ pub fn Inventory.plan_by_nets(self, nets: [BoardNet]) -> NetPlan uses nothing {
     }
   }
 
+  plan.bill = @with_spares(plan.bill, spare_percent)
   plan
 }
 

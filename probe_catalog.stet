@@ -78,8 +78,11 @@ pub fn plan_fixture(
 }
 
 // Reads the catalog, and then picks pads and parts for the nets on one side of a board.
-pub fn plan_fixture_by_nets(nets: [BoardNet], limits: Limits = Limits {}) -> NetPlan
-    fails CatalogError uses Catalog, Pace, Clock, tasks {
+pub fn plan_fixture_by_nets(
+  nets: [BoardNet],
+  limits: Limits = Limits {},
+  spare_percent: SparePercent = 0,
+) -> NetPlan fails CatalogError uses Catalog, Pace, Clock, tasks {
   // It reads the catalog just as `plan_fixture` does.
   claim read_inventory.calls.size == 1
   claim before read_inventory(given) { given == limits }
@@ -91,8 +94,9 @@ pub fn plan_fixture_by_nets(nets: [BoardNet], limits: Limits = Limits {}) -> Net
 
   // Each claim of `Inventory.plan_by_nets` holds of what it read.
   claim if succeeds {
-    last read_inventory returned inventory and identical(result, inventory.plan_by_nets(nets))
+    last read_inventory returned inventory
+      and identical(result, inventory.plan_by_nets(nets, spare_percent))
   }
 
-  read_inventory(limits).plan_by_nets(nets)
+  read_inventory(limits).plan_by_nets(nets, spare_percent)
 }

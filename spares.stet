@@ -11,6 +11,11 @@ pub fn Plan.spares(self) -> Map<Text, Int> uses nothing {
   spares_beyond(@chosen.map(choice => choice.probe), @bill)
 }
 
+// The same, for a plan by nets.
+pub fn NetPlan.spares(self) -> Map<Text, Int> uses nothing {
+  spares_beyond(@chosen.map(choice => choice.probe), @bill)
+}
+
 fn spares_beyond(chosen: [Probe], bill: Bill) -> Map<Text, Int> {
   var counts = Map<Text, Int>()
   for probe in chosen { counts.increment(probe.number) }

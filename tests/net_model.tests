@@ -3,7 +3,7 @@
 
 import probe_catalog {
   BoardNet, Finish, Inventory, Mm, NetChoice, NetNeighbor, NetPlan, NetReason, Pad, PadId, Parts,
-  Receptacle, Probe, ShortNet, Unprobed,
+  Receptacle, Probe, ShortNet, SparePercent, Unprobed,
 }
 import random
 import ../helpers { odd_inventory }
@@ -128,7 +128,20 @@ fn Model.reason(self, id: PadId, chosen: [NetChoice]) -> NetReason {
   :too_close(NetNeighbor { id: nearest.id, pitch: pitch(@pad(id), nearest.pad) })
 }
 
-fn Model.plan(self) -> NetPlan {
+// Adds one spare at a time, until a probe has its percentage or there are no more of it.
+fn Model.spares(self, chosen: [NetChoice], percent: Int) -> Map<Text, Int> {
+  var spares = Map<Text, Int>()
+  for probe in @inventory.probes {
+    count = chosen.count(choice => choice.probe == probe)
+    var spare = 0
+    while 100 * spare < percent * count and count + spare < probe.stock { spare += 1 }
+    if spare > 0 { spares[probe.number] = spare }
+  }
+
+  spares
+}
+
+fn Model.plan(self, spare_percent: Int = 0) -> NetPlan {
   var probes = List<NetChoice>()
   while @with_next_probe(probes) is some(after) { probes = after }
 
@@ -138,6 +151,8 @@ fn Model.plan(self) -> NetPlan {
     plan.bill.probes.increment(choice.probe.number)
     plan.bill.receptacles.increment(choice.receptacle.number)
   }
+
+  for number, spare in @spares(plan.chosen, spare_percent) { plan.bill.probes[number] += spare }
 
   for net, BoardNet { name, wanted, .. } in @nets {
     if got(probes, net) < wanted {
@@ -191,6 +206,15 @@ test "a plan by nets is the slow planner's" (seed: u32) {
     inventory = supply.inventory(edit rng)
     nets = crowded_nets(edit rng)
     expect inventory.plan_by_nets(nets) == Model(inventory, nets).plan()
+  }
+}
+
+test "a plan with spares is the slow planner's" (seed: u32, percent: SparePercent) {
+  var rng = random.new(seed)
+  for supply in Supply.all {
+    model = Model(supply.inventory(edit rng), crowded_nets(edit rng))
+    plan = model.inventory.plan_by_nets(model.nets, percent)
+    expect plan == model.plan(percent) and plan.spares() == model.spares(plan.chosen, percent)
   }
 }
 

@@ -1,9 +1,9 @@
 // Asks for spares as another program would.
 
-import probe_catalog { Bill, Catalog, Inventory, Mm, Pad, Plan, Probe, SparePercent }
+import probe_catalog { Bill, Catalog, Mm, NetPlan, Pad, Plan, SparePercent }
 import sim
 import tasks
-import ../helpers { gold_pad }
+import ../helpers { gold_pad, net_at, short_nets, unprobed }
 
 with probe_catalog
 
@@ -71,21 +71,45 @@ test "a probe that the pads use up has no spares, and no pad gives one up" {
   expect plan.spares() == Map.of_pairs([("P75-dome", 1)])
 }
 
+test "a plan by nets has spares for the probes that it places" {
+  nets = [net_at("A", [0, 1.1]), net_at("B", [10, 20], wanted: 3)]
+  plan = probe_catalog.plan_fixture_by_nets(nets, spare_percent: 50)
+  expect plan.bill.probes == Map.of_pairs([("P100-dome", 5)])
+  expect plan.spares() == Map.of_pairs([("P100-dome", 2)])
+  expect plan.bill.receptacles == Map.of_pairs([("R100", 3)])
+  expect unprobed(plan) == ["A1 not_needed"] and short_nets(plan) == ["B 2 of 3"]
+
+  expect probe_catalog.sample_inventory().plan_by_nets(nets, 50) == plan
+  expect probe_catalog.plan_fixture_by_nets(nets).spares().is_empty()
+}
+
 test "a percentage below 0 or above 100 is refused before the catalog is read" {
   percent: Int = each(-1, 101)
   expect SparePercent.of(percent) is none
 
-  sim.allow_panics(2)
+  sim.allow_panics(4)
   expect tasks.isolated(
     () => probe_catalog.plan_fixture(row(1), spare_percent: percent)
   ) fails tasks.StopReport { .. }
   expect tasks.isolated(
     () => probe_catalog.sample_inventory().plan(row(1), percent)
   ) fails tasks.StopReport { .. }
+
+  nets = [net_at("A", [0])]
+  expect tasks.isolated(
+    () => probe_catalog.plan_fixture_by_nets(nets, spare_percent: percent)
+  ) fails tasks.StopReport { .. }
+  expect tasks.isolated(
+    () => probe_catalog.sample_inventory().plan_by_nets(nets, percent)
+  ) fails tasks.StopReport { .. }
+
   expect Catalog.queries.is_empty()
 }
 
 test "a pattern that names each field of a plan and its bill still builds" {
   Plan { chosen, unserved, bill: Bill { probes, receptacles } } = probe_catalog.plan_fixture(row(1))
   expect (chosen.size, unserved.size, probes.size, receptacles.size) == (1, 0, 1, 1)
+
+  expect probe_catalog.plan_fixture_by_nets([net_at("A", [0])])
+    is NetPlan { chosen: [_], unserved: [], bill: _, short: [] }
 }
