@@ -44,15 +44,19 @@ pub data NetPlan {
 // reserves nothing.
 pub fn Inventory.plan_by_nets(self, nets: [BoardNet], spare_percent: SparePercent = 0) -> NetPlan
     uses nothing {
+  // Spares change nothing but the bill. What's left for a pad is judged before they're taken out.
+  spec bare = @plan_probing(nets, pick_pads(self, nets))
+
+  claim identical(result, NetPlan { ..bare, bill: result.bill })
   claim every a in result.chosen {
     every b in result.chosen { a.id == b.id or not overlap(as_choice(a), as_choice(b)) }
   }
 
   claim every choice in result.chosen { choice.probe.tip_diameter < choice.pad.diameter }
   claim every choice in result.chosen { barrel_fits_among(choice, result.chosen) }
-  claim has_right_parts(result.chosen, result.bill, self, nets)
+  claim has_right_parts(result.chosen, bare.bill, self, nets)
   claim every refusal in result.unserved {
-    is_explained(refusal, result.chosen, result.bill, self, nets)
+    is_explained(refusal, result.chosen, bare.bill, self, nets)
   }
 
   claim every id: PadId {
@@ -64,6 +68,15 @@ pub fn Inventory.plan_by_nets(self, nets: [BoardNet], spare_percent: SparePercen
   claim is_in_order(result.chosen.map(choice => choice.id))
   claim is_in_order(result.unserved.map(refusal => refusal.id))
 
+  claim has_spares_due(result.bill, bare.bill, self, spare_percent)
+  claim every number: Text {
+    probes_in(result.bill, number)
+      == result.chosen.count(choice => choice.probe.number == number)
+        + (result.spares().get(number) else 0)
+  }
+
+  claim is_in_stock(result.bill, self)
+
   var plan = @plan_probing(nets, pick_pads(self, nets))
   prove every a in plan.chosen {
     every b in plan.chosen { a.id == b.id or not overlap(as_choice(a), as_choice(b)) }
@@ -73,7 +86,7 @@ pub fn Inventory.plan_by_nets(self, nets: [BoardNet], spare_percent: SparePercen
     }
   }
 
-  plan.bill = @with_spares(plan.bill, spare_percent)
+  @add_spares(edit plan.bill, spare_percent)
   plan
 }
 

@@ -75,6 +75,10 @@ spec fn is_in_stock(bill: Bill, inventory: Inventory) -> Bool {
 
 // Chooses parts for the pads on one side of a board. It makes no queries, and reserves nothing.
 pub fn Inventory.plan(self, pads: [Pad], spare_percent: SparePercent = 0) -> Plan uses nothing {
+  // Spares change nothing but the bill. What's left for a pad is judged before they're taken out.
+  spec bare = @plan_without_spares(pads)
+
+  claim identical(result, Plan { ..bare, bill: result.bill })
   claim every a in result.chosen {
     every b in result.chosen { a.index == b.index or not overlap(a, b) }
   }
@@ -82,16 +86,23 @@ pub fn Inventory.plan(self, pads: [Pad], spare_percent: SparePercent = 0) -> Pla
   claim every choice in result.chosen { choice.probe.tip_diameter < choice.pad.diameter }
   claim every choice in result.chosen { barrel_fits(choice, pads) }
   claim every choice in result.chosen { is_sound(choice, self, pads) }
-  claim every choice in result.chosen { is_best(choice, self, pads, result.bill) }
-  claim every refusal in result.unserved { is_justified(refusal, self, pads, result.bill) }
+  claim every choice in result.chosen { is_best(choice, self, pads, bare.bill) }
+  claim every refusal in result.unserved { is_justified(refusal, self, pads, bare.bill) }
   claim every index in 0..pads.size { answers_for(result, index) == 1 }
   claim result.chosen.map(choice => choice.index).is_sorted()
   claim result.unserved.map(refusal => refusal.index).is_sorted()
-  claim bill_is_exact(result)
+  claim bill_is_exact(bare)
+  claim has_spares_due(result.bill, bare.bill, self, spare_percent)
+  claim every number: Text {
+    probes_in(result.bill, number)
+      == result.chosen.count(choice => choice.probe.number == number)
+        + (result.spares().get(number) else 0)
+  }
+
   claim is_in_stock(result.bill, self)
 
   var plan = @plan_without_spares(pads)
-  plan.bill = @with_spares(plan.bill, spare_percent)
+  @add_spares(edit plan.bill, spare_percent)
   plan
 }
 

@@ -8,20 +8,46 @@ pub type SparePercent = Int where 0 <= it <= 100
 // How many of each probe in the bill are spares, by part number. One that has none is left out.
 // This isn't a field, since a new field would break users' patterns that name them all.
 pub fn Plan.spares(self) -> Map<Text, Int> uses nothing {
+  claim every number: Text {
+    lists_extra(result, @bill, number, @chosen.count(choice => choice.probe.number == number))
+  }
+
   spares_beyond(@chosen.map(choice => choice.probe), @bill)
 }
 
 // The same, for a plan by nets.
 pub fn NetPlan.spares(self) -> Map<Text, Int> uses nothing {
+  claim every number: Text {
+    lists_extra(result, @bill, number, @chosen.count(choice => choice.probe.number == number))
+  }
+
   spares_beyond(@chosen.map(choice => choice.probe), @bill)
 }
 
 fn spares_beyond(chosen: [Probe], bill: Bill) -> Map<Text, Int> {
+  claim every number: Text {
+    lists_extra(result, bill, number, chosen.count(probe => probe.number == number))
+  }
+
   var counts = Map<Text, Int>()
-  for probe in chosen { counts.increment(probe.number) }
+  for done, probe in chosen {
+    invariant every number: Text {
+      (counts.get(number) else 0) == chosen[..done].count(each => each.number == number)
+    }
+
+    counts.increment(probe.number)
+  }
 
   var spares = Map<Text, Int>()
   for number, quantity in bill.probes {
+    invariant every each: Text {
+      if _rest.has(each) {
+        not spares.has(each)
+      } else {
+        lists_extra(spares, bill, each, counts.get(each) else 0)
+      }
+    }
+
     count = counts.get(number) else 0
     if quantity > count { spares[number] = quantity - count }
   }
@@ -31,12 +57,56 @@ fn spares_beyond(chosen: [Probe], bill: Bill) -> Map<Text, Int> {
 
 // Takes a bill of just the chosen parts. A probe that's running out gets only the spares that are
 // left, since a bill is never more than the supplier has.
-fn Inventory.with_spares(self, bill: Bill, percent: SparePercent) -> Bill {
-  var order = bill
-  for probe in @probes {
-    count = bill.probes.get(probe.number) else continue
-    order.probes[probe.number] = min(count + (count * percent).ceil_div(100), probe.stock)
-  }
+fn Inventory.add_spares(self, edit bill: Bill, percent: SparePercent) {
+  proved require every probe in @probes { 0 <= probes_in(bill, probe.number) <= probe.stock }
 
-  order
+  claim has_spares_due(bill, old bill, self, percent)
+
+  counts = copy bill.probes
+  for done, probe in @probes {
+    invariant identical(bill.receptacles, (old bill).receptacles)
+    invariant every each in @probes[..done] {
+      is_due(probes_in(bill, each.number), probes_in(old bill, each.number), each.stock, percent)
+    }
+
+    invariant every number: Text {
+      probes_in(bill, number) == probes_in(old bill, number)
+        or @probes.any(each => each.number == number)
+    }
+
+    count = counts.get(probe.number) else continue
+    bill.probes[probe.number] = min(count + (count * percent).ceil_div(100), probe.stock)
+  }
+}
+
+spec fn probes_in(bill: Bill, number: Text) -> Int { bill.probes.get(number) else 0 }
+
+// Whether `spares` gives what the bill has of this probe beyond `count`, or else leaves it out.
+spec fn lists_extra(spares: Map<Text, Int>, bill: Bill, number: Text, count: Int) -> Bool {
+  extra = probes_in(bill, number) - count
+  match spares.get(number) {
+    some(spare) => spare == extra and spare > 0
+    none => extra <= 0
+  }
+}
+
+// Whether `quantity` is `count` and the fewest spares that reach the percentage, or else all that
+// the supplier has.
+spec fn is_due(quantity: Int, count: Int, stock: Int, percent: Int) -> Bool {
+  spare = quantity - count
+  count <= quantity <= stock
+    and 100 * (spare - 1) < count * percent
+    and (100 * spare >= count * percent or quantity == stock)
+}
+
+// Whether `bill` is `bare` with the spares that each listed probe is due, and nothing else.
+spec fn has_spares_due(bill: Bill, bare: Bill, inventory: Inventory, percent: Int) -> Bool {
+  identical(bill.receptacles, bare.receptacles)
+    and every probe in inventory.probes {
+      is_due(probes_in(bill, probe.number), probes_in(bare, probe.number), probe.stock, percent)
+    }
+    and every number: Text {
+      probes_in(bill, number) == probes_in(bare, number)
+        or inventory.probes.any(probe => probe.number == number)
+    }
 }
