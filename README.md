@@ -114,6 +114,7 @@ For a supplier with another API, write your own provider of the port `Catalog`, 
 - The clearance is a ring around each receptacle, so two holes are kept apart by the sum of theirs. If your supplier means the whole wall between two holes, plans have more room than they need.
 - A receptacle has to fit the whole pitch, even if its neighbor is slimmer. When you plan by pads, two that are too close are both refused.
 - Planning by nets moves one probe at a time, so a net can be short though some other choice of pads would serve every net.
+- A probe only moves for a pad that's too close to it by the listed parts. If only sold-out parts would fit the pad beside it, the probe stays and the pad gets `out_of_stock`, even if a move would have served it.
 - Scarce stock isn't shared at its best. A pad with plenty of room can take the last slim receptacle, though a wider one is in stock, and a crowded pad then gets `out_of_stock`. Nothing is reserved, so two plans may count on the same stock.
 - You give the rate, from the supplier's terms. Each `Pace` counts from zero, so two processes, or one that's restarted at once, can together exceed it.
 - A query that got no answer keeps its turn for a minute, which holds up the next one if the rate has no other room. One that reaches the supplier later still can exceed the rate.

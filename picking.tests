@@ -133,6 +133,14 @@ test "a move that the stock doesn't allow changes nothing" {
   expect unprobed(plan) == ["A1 not_needed", "B0 too_close A0 1.1"]
 }
 
+test "a probe doesn't move for a pad that only sold-out parts would fit beside it" {
+  sample = sample_inventory()
+  receptacles = sample.receptacles[..2] + [Receptacle { ..sample.receptacles[2], stock: 0 }]
+  nets = [net_at("A", [0, 10], priority: 1), net_at("B", [1.27])]
+  plan = Inventory(sample.probes, receptacles).plan_by_nets(nets)
+  expect probed(plan) == ["A0 P100-dome"] and unprobed(plan) == ["A1 not_needed", "B0 out_of_stock"]
+}
+
 test "a late probe takes leftover parts, if its turn at the stock would leave another pad without" {
   // There's one crown, which both C's tin and D's solder would take. C is between A and B, so it
   // only gets room once D has moved A away.
