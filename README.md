@@ -100,6 +100,22 @@ An unprobed pad is `not_needed` if its net has all its probes, and otherwise get
 
 A crowded board of 2,000 nets and 5,000 pads takes about 0.1 seconds with the sample catalog, and about 1 with 5,000 probes. The time grows with the square of the pads, so 100,000 take over a minute. It's slower when a part runs out partway, since the pads that it holds up are tried again after each probe. That board then takes up to about 6 seconds, or 13 if one net wants 100 of its 1,000 pads, and minutes if one wants thousands.
 
+## Spare probes
+To order spares, pass `spare_percent` to `plan_fixture` or `plan_fixture_by_nets`, or to an inventory's `plan` or `plan_by_nets`. Each probe's part number gets that percentage of the number chosen, rounded up, **or what the supplier has left if that's less.** Receptacles get none, and nothing else in the plan changes.
+
+```stet
+test "the bill includes spares" with probe_catalog {
+  pads = [pad("TP1", 0), pad("TP2", 10), pad("TP3", 20)]
+  plan = probe_catalog.plan_fixture(pads, spare_percent: 50)
+  expect plan.bill.probes["P100-dome"] == 5 and plan.spares()["P100-dome"] == 2
+  expect plan.bill.receptacles["R100"] == 3
+}
+```
+
+The bill's quantities are what to order, so they include the spares. `plan.spares()` says how many of each part number are spares, and leaves out those that have none.
+
+The percentage is a `SparePercent`, a whole number from 0 to 100, and is 0 by default. Any other is refused, by the compiler if it can tell, or else by a panic before any query. For one that a user typed, `SparePercent.of(number)` returns none if it's out of range.
+
 ## The catalog
 `HttpCatalog` asks for `GET /probes` and `GET /receptacles`, and for each later page adds `?cursor=` with the last answer's `next`. The last page has no `next`. A receptacle's `diameter` covers its hole. Stet's grants limit a page to 16 MiB, and a path with its cursor to 2,000 bytes.
 
@@ -116,6 +132,7 @@ For a supplier with another API, write your own provider of the port `Catalog`, 
 - Planning by nets moves one probe at a time, so a net can be short though some other choice of pads would serve every net.
 - A probe only moves for a pad that's too close to it by the listed parts. If only sold-out parts would fit the pad beside it, the probe stays and the pad gets `out_of_stock`, even if a move would have served it.
 - Scarce stock isn't shared at its best. A pad with plenty of room can take the last slim receptacle, though a wider one is in stock, and a crowded pad then gets `out_of_stock`. Nothing is reserved, so two plans may count on the same stock.
+- Spares come from the stock that the pads leave, so a probe that's running out gets fewer than you asked for, or none. The plan doesn't flag that, but the probe's quantity in the bill is then its whole `stock`.
 - You give the rate, from the supplier's terms. Each `Pace` counts from zero, so two processes, or one that's restarted at once, can together exceed it.
 - A query that got no answer keeps its turn for a minute, which holds up the next one if the rate has no other room. One that reaches the supplier later still can exceed the rate.
 - A Retry-After is obeyed however long it is. After one of years, every read fails as `throttled` until you make a new `Pace`.
@@ -149,17 +166,22 @@ test "it's throttled" with probe_catalog, Catalog = probe_catalog.throttling_cat
 - Every chosen tip is narrower than its pad, and is one that the table above gives for its finish. The proofs read their own copy of that table, and a test compares it with this page.
 - Every chosen probe and receptacle is one that was read, and the two are of the same series. The barrel is no wider than its receptacle, or than the pitch to the nearest pad.
 - Each pad gets exactly one probe or one reason, and the reason is true. Both lists are in the order of the pads.
-- Once the bill is taken out of the stock, no parts are left that would do for an unserved pad, and none that would be better for a served one.
-- The bill's quantities are those of the chosen parts, and none is more than the listed stock.
+- Once the chosen parts are taken out of the stock, no parts are left that would do for an unserved pad, and none that would be better for a served one.
+- The bill's quantities are those of the chosen parts and the spares, and none is more than the listed stock.
 - The order for serving pads has those with the fewest usable probes first, and equal ones as they were given. That scarce parts are then handed out in that order is only tested, against a slow model. It doesn't always serve as many pads as it could, so `out_of_stock` may mean that a pad which had other options took the part.
 
 **A plan by nets,** for any nets and whatever parts were read:
 - The rules above for overlaps, tips, barrels, listed parts and the bill all hold, with the pitch measured to the nearest probed pad.
-- Once the bill is taken out of the stock, no parts are left that would be better for a probed pad.
+- Once the chosen parts are taken out of the stock, no parts are left that would be better for a probed pad.
 - Each pad gets exactly one probe or one reason, which is the first that applies. `too_close` names the right pad and pitch. `out_of_stock` is proved to mean that parts are listed, no probe is too close, and leftover parts wouldn't serve the pad beside the probes as they stand.
 - `short` has just the nets that lack probes, with the right counts. All three lists are in the order given.
 
 The search that picks the pads isn't proved. Its answer is checked on every call, and the call panics unless every picked pad has parts, no net has more probes than it wants, and leftover parts would serve no pad of a short net beside the probes as they stand. The rules above rest on that check.
+
+**Spares,** in both kinds of plan and at any percentage:
+- They never change which pads are probed, their parts, any reason, the short nets or the receptacles in the bill.
+- Each probe's quantity in the bill is the number chosen plus what `spares()` gives for it, and `spares()` leaves out a probe that has none.
+- Each probe's spares are its percentage of the number chosen, rounded up, or all that's left of it if that's less.
 
 **The rate:**
 - The package only queries the catalog while it holds a turn, and makes one query in a turn. `HttpCatalog` sends at most one request for a query.
@@ -187,6 +209,7 @@ These start at the answers of the port `Catalog`. The proofs also take the claim
 - How long `Pace` has a reader wait, that one which gives up leaves the line, and that a rate above 64 can be used in full.
 - That a reader that panics gives its turn back, and that queries really arrive within the rate. The tests have many readers at once, several cores, lost, slow and late queries, and a real HTTP server.
 - That a part number that's listed twice counts as its later listing.
+- That there are no spares by default, and that a percentage out of range is refused before any query.
 - The fakes.
 
-Sizes are checked at run time, as a pad is made or a part is read, and so are the arguments of `stated_rate`. The table of tips is this package's own judgment, so compare it with your supplier's advice.
+Sizes are checked at run time, as a pad is made or a part is read, and so are `spare_percent` and the arguments of `stated_rate`. The table of tips is this package's own judgment, so compare it with your supplier's advice.

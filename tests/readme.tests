@@ -1,4 +1,4 @@
-// README.md's example of planning by nets.
+// README.md's examples of planning by nets, and of spares.
 
 import probe_catalog { BoardNet, Coordinate, Pad }
 
@@ -19,4 +19,11 @@ test "a probe moves aside for another net" with probe_catalog {
   expect plan.unserved[1].reason is :too_close(near) and near.pitch == 1
   expect plan.short.map(net => "{net.name} has {net.got} of {net.wanted}") == ["GND has 1 of 2"]
   expect plan.bill.probes["P100-dome"] == 3
+}
+
+test "the bill includes spares" with probe_catalog {
+  pads = [pad("TP1", 0), pad("TP2", 10), pad("TP3", 20)]
+  plan = probe_catalog.plan_fixture(pads, spare_percent: 50)
+  expect plan.bill.probes["P100-dome"] == 5 and plan.spares()["P100-dome"] == 2
+  expect plan.bill.receptacles["R100"] == 3
 }
