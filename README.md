@@ -168,12 +168,13 @@ test "it's throttled" with probe_catalog, Catalog = probe_catalog.throttling_cat
 - Each pad gets exactly one probe or one reason, and the reason is true. Both lists are in the order of the pads.
 - Once the chosen parts are taken out of the stock, no parts are left that would do for an unserved pad, and none that would be better for a served one.
 - The bill's quantities are those of the chosen parts and the spares, and none is more than the listed stock.
-- The order for serving pads has those with the fewest usable probes first, and equal ones as they were given. That scarce parts are then handed out in that order is only tested, against a slow model. It doesn't always serve as many pads as it could, so `out_of_stock` may mean that a pad which had other options took the part.
+- Pads are lined up for parts with those that have the fewest usable probes first, and equal ones as they were given. That scarce parts then go out in that order is only tested. The order doesn't always serve as many pads as it could, so `out_of_stock` may mean that a pad which had other options took the part.
 
 **A plan by nets,** for any nets and whatever parts were read:
 - The rules above for overlaps, tips, barrels, listed parts and the bill all hold, with the pitch measured to the nearest probed pad.
 - Once the chosen parts are taken out of the stock, no parts are left that would be better for a probed pad.
-- Each pad gets exactly one probe or one reason, which is the first that applies. `too_close` names the right pad and pitch. `out_of_stock` is proved to mean that parts are listed, no probe is too close, and leftover parts wouldn't serve the pad beside the probes as they stand.
+- Each pad gets exactly one probe or one reason, which is the first that applies. `too_close` names the right pad and pitch.
+- A pad is only `out_of_stock` if the catalog lists parts for it, no probe is too close, and no leftover parts would fit beside the chosen ones. That its neighbors couldn't have made room by taking slimmer parts is only tested.
 - `short` has just the nets that lack probes, with the right counts. All three lists are in the order given.
 
 The search that picks the pads isn't proved. Its answer is checked on every call, and the call panics unless every picked pad has parts, no net has more probes than it wants, and leftover parts would serve no pad of a short net beside the probes as they stand. The rules above rest on that check.
@@ -183,11 +184,12 @@ The search that picks the pads isn't proved. Its answer is checked on every call
 - Each probe's quantity in the bill is the number chosen plus what `spares()` gives for it, and `spares()` leaves out a probe that has none.
 - Each probe's spares are its percentage of the number chosen, rounded up, or all that's left of it if that's less.
 
-**The rate:**
+**The rate.** A *reader* is a call that's reading the catalog, and a *turn* is `Pace`'s permission for one query.
 - The package only queries the catalog while it holds a turn, and makes one query in a turn. `HttpCatalog` sends at most one request for a query.
 - Both ways of planning take their turns from your `Pace`, and give each one back once. A query that got no answer, as after a timeout, a cancel or a `lost`, keeps its turn for a minute more. Nothing but review stops a function that's added to the package from abandoning another reader's turn.
 - No period of the stated length overlaps more turns from one `Pace` than the stated rate allows, however long each lasts.
-- A wait that the catalog asks for starts a pause at least that long, before the reader tries again or gives up. No reader gets a turn during a pause, and no pause is ever shortened.
+- A wait that the catalog asks for starts a pause at least that long, before the reader tries again or gives up. That isn't proved for a reader that's canceled during the query.
+- No reader gets a turn during a pause, and no pause is ever shortened.
 - A reader only gets a turn if that leaves one for each reader that has waited longer.
 - At a rate of up to 64 queries in a period, `Pace` only puts a turn off during a pause, or when the rate is used up or kept for those readers.
 
@@ -197,12 +199,12 @@ So the catalog gets queries within its rate if each arrives during its turn. One
 - A read only succeeds if it has followed the cursors of both lists from the first page to the last. Every part number on those pages is then in the inventory, and each part there is one that they listed.
 - It reads at most `max_pages` pages of each list, and asks for each at most `max_attempts` times.
 
-These start at the answers of the port `Catalog`. The proofs also take the claims of Stet's own library as given, including those of its rate limiter.
+The rules for the rate and for reading start from what the provider of `Catalog` answers. How `HttpCatalog` gets that from a response is only tested, and it loses a Retry-After if the response's body is damaged. The proofs also take the claims of Stet's own library as given, including those of its rate limiter.
 
 ## What's only tested
 - Which pads are picked by nets, which nets get scarce parts, and that the check of the search never panics. Whole plans are compared with a slow model's.
 - That a net gets at least as many probes as it would with all the nets of lower priority off the board.
-- That a crowded board of 2,000 nets takes under 10 seconds.
+- That a crowded board of 2,000 nets takes under 10 seconds, with the sample catalog and plenty of stock.
 - That the one-line function `ask_once` passes each cursor and answer along unchanged. The proofs about pages and pauses stop on either side of it.
 - That `HttpCatalog` turns a response into the right answer: the JSON, the cursors, each status, Retry-After and which requests are `lost`.
 - That a read succeeds when the catalog answers, and which error it gives otherwise. That includes the retries, their doubling waits, `max_wait` and canceling.
