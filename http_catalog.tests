@@ -205,6 +205,36 @@ test "a 401 is refused at once, even if its body broke off" {
   expect read_inventory() fails :refused("status 401")
 }
 
+test "a 429 whose body breaks off or is too large is tried again after 30 s" {
+  damaged: web.SendResult = each(:truncated(429, :ended_early), :too_large(429, :body))
+  grants.Site.replies = [damaged, page_of(dome), page_of(holder)]
+  start = Clock.monotonic()
+  expect read_inventory() succeeds
+  expect 30s <= Clock.monotonic() - start < 31s
+}
+
+test "a damaged 429 holds back the next reader, if its own has no more tries" {
+  damaged: web.SendResult = each(:truncated(429, :ended_early), :too_large(429, :body))
+  grants.Site.replies = [damaged, page_of(dome), page_of(holder)]
+  start = Clock.monotonic()
+  expect read_inventory(Limits { max_attempts: 1 }) fails :throttled
+  expect read_inventory() succeeds
+  expect 30s <= Clock.monotonic() - start < 31s
+}
+
+test "a whole 429 and a damaged 503 don't wait those 30 s" {
+  (reply, wait): (web.SendResult, Duration) = each(
+    (web.reply(429, "", [("retry-after", "10")]), 10s),
+    (web.reply(429), 1s),
+    (:truncated(503, :ended_early), 1s),
+  )
+
+  grants.Site.replies = [reply, page_of(dome), page_of(holder)]
+  start = Clock.monotonic()
+  expect read_inventory() succeeds
+  expect wait <= Clock.monotonic() - start < wait + 1s
+}
+
 test "a request that may still be on its way keeps its turn, and no other does"
     with Pace = stated_rate(1, 1s) {
   (failure, wait): (web.SendResult, Duration) = each(
