@@ -302,6 +302,43 @@ test "any Retry-After is passed on, whatever its status, its form and the catalo
   expect Catalog.probes(none) == :ok(:throttled(wait))
 }
 
+// A supplier with no parts. It throttles one query, and notes when each one arrives.
+shared type ThrottlingSite {
+  throttles_at: Int,
+  reply: web.SendResult,
+  queries: List<MonotonicTime> = [],
+}
+
+ThrottlingSite is grants.Site {
+  fn send(edit self, _service: Str, _path: Str, _request: web.Request) -> grants.Site.send {
+    @queries.push(Clock.monotonic())
+    :ok(if @queries.size == @throttles_at + 1 { @reply } else { web.reply(200, no_parts) })
+  }
+}
+
+type ShortWait = Int where 0 <= it <= 30
+
+test "no reader comes back before a 429's wait of up to 30 s, however much of it arrived" (
+  seconds: ShortWait,
+  truncation: web.Truncation,
+  excess: web.TooLarge,
+) {
+  throttles_at = each(0, 1)  // That's the query for probes, or the one for receptacles.
+  reply: web.SendResult = each(
+    web.reply(429, "", [("retry-after", "{seconds}")]),
+    :truncated(429, truncation),
+    :too_large(429, excess),
+    :canceled(429),
+  )
+
+  with grants.Site = ThrottlingSite { throttles_at, reply }, Catalog = HttpCatalog {} {
+    _ = read_inventory(Limits { max_attempts: each(1, 2) }) catch :throttled {}
+    expect read_inventory() succeeds
+    queries = grants.Site.queries
+    expect queries[throttles_at + 1] - queries[throttles_at] >= Duration.from_seconds(seconds)
+  }
+}
+
 test "a date with no Date header beside it is measured by our clock" {
   until = time.format_http(Clock.now() + 90s)
   grants.Site.replies = [web.reply(429, "", [("retry-after", until)])]
