@@ -46,4 +46,4 @@ Rules 8 and 9 are for a plan by nets, and the others are for both kinds of plan.
 - A query has 30 s. After one that's throttled or fails, all readers wait 1 s, doubling up to 30 s, or as long as the catalog asks if that's longer. By default, a page gets 5 tries, a try waits up to 5 minutes for its turn, and each list may have 10,000 pages.
 - A read that gives up reports what its last try at that page met, or `throttled` if it got no turn for a first try.
 - Over HTTP, a 408, a 429, a 5xx and a failed connection are tried again. Any other status but 200 is a refusal. A 408 or a 5xx with a Retry-After counts as throttling, and a date there is measured from the response's Date header, if it has one.
-- An error's status counts even if its body is damaged, but its Retry-After is then lost, since Stet's client doesn't pass it on. A page that has no length and isn't JSON counts as a failed connection.
+- An error's status counts even if its body is damaged, but its Retry-After is then lost, since a grant doesn't pass it on. A 429 whose headers are lost counts as asking for 30 s, and any other status as asking for no wait. A page that has no length and isn't JSON counts as a failed connection.

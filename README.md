@@ -136,6 +136,7 @@ For a supplier with another API, write your own provider of the port `Catalog`, 
 - You give the rate, from the supplier's terms. Each `Pace` counts from zero, so two processes, or one that's restarted at once, can together exceed it.
 - A query that got no answer keeps its turn for a minute, which holds up the next one if the rate has no other room. One that reaches the supplier later still can exceed the rate.
 - A Retry-After is obeyed however long it is. After one of years, every read fails as `throttled` until you make a new `Pace`.
+- If a response's body breaks off or is too large, the package can't get its headers. After such a 429, all readers wait 30 s, so a longer Retry-After is still missed. After such a 408 or 5xx, they only wait as after any failed query.
 - `HttpCatalog` only speaks the API above.
 
 ## Testing your tool
@@ -199,14 +200,14 @@ So the catalog gets queries within its rate if each arrives during its turn. One
 - A read only succeeds if it has followed the cursors of both lists from the first page to the last. Every part number on those pages is then in the inventory, and each part there is one that they listed.
 - It reads at most `max_pages` pages of each list, and asks for each at most `max_attempts` times.
 
-The rules for the rate and for reading start from what the provider of `Catalog` answers. How `HttpCatalog` gets that from a response is only tested, and it loses a Retry-After if the response's body is damaged. The proofs also take the claims of Stet's own library as given, including those of its rate limiter.
+The rules for the rate and for reading start from what the provider of `Catalog` answers. How `HttpCatalog` gets that from a response is only tested, and a damaged response's Retry-After is lost, as Limits says. The proofs also take the claims of Stet's own library as given, including those of its rate limiter.
 
 ## What's only tested
 - Which pads are picked by nets, which nets get scarce parts, and that the check of the search never panics. Whole plans are compared with a slow model's.
 - That a net gets at least as many probes as it would with all the nets of lower priority off the board.
 - That a crowded board of 2,000 nets takes under 10 seconds, with the sample catalog and plenty of stock.
 - That the one-line function `ask_once` passes each cursor and answer along unchanged. The proofs about pages and pauses stop on either side of it.
-- That `HttpCatalog` turns a response into the right answer: the JSON, the cursors, each status, Retry-After and which requests are `lost`.
+- That `HttpCatalog` turns a response into the right answer: the JSON, the cursors, each status, Retry-After, the 30 s after a damaged 429, and which requests are `lost`.
 - That a read succeeds when the catalog answers, and which error it gives otherwise. That includes the retries, their doubling waits, `max_wait` and canceling.
 - How long `Pace` has a reader wait, that one which gives up leaves the line, and that a rate above 64 can be used in full.
 - That a reader that panics gives its turn back, and that queries really arrive within the rate. The tests have many readers at once, several cores, lost, slow and late queries, and a real HTTP server.

@@ -2,6 +2,8 @@
 
 part of probe_catalog
 
+const wait_after_damaged_429 = 30s
+
 // It sends its queries through `grants.Site`, so the program chooses the host and keeps the key.
 pub data HttpCatalog { service: Text = "catalog" }
 
@@ -61,10 +63,7 @@ fn HttpCatalog.get_page<Item: Owned>(
 ) -> Answer<Item> {
   sent = grants.SiteClient { service: @service, timeout: query_timeout }.send(path, web.Request {})
   if sent.status() is some(status) and status != 200 {
-    return answer_to_error(
-      status,
-      if sent is :response(response) { asked_wait(response) } else { none },
-    )
+    return answer_to_error(status, wait_after(sent))
   }
 
   :response(response) = sent else return answer_to_failure(sent)
@@ -86,6 +85,13 @@ fn answer_to_error<Item: Owned>(status: u16, asked: Duration?) -> Answer<Item> {
     408 | 500..=599 => :unavailable("status {status}")
     else => :refused("status {status}")
   }
+}
+
+// A grant passes on only the status of a response that isn't whole, even with `truncate_body`. So
+// such a 429 may have asked for a wait that we can't read.
+fn wait_after(sent: web.SendResult) -> Duration? {
+  if sent is :response(response) { return asked_wait(response) }
+  if sent.status() == 429 { wait_after_damaged_429 } else { none }
 }
 
 // A Retry-After that's a date is by the catalog's clock, which needn't agree with ours.

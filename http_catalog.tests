@@ -175,7 +175,7 @@ test "a page that breaks off anywhere is worth another try, and a whole one is r
   expect Catalog.probes(none) is :ok(:refused(_))
 }
 
-test "every status but 200 means the same, whatever happens to its body" {
+test "every status but 200 means the same whatever happens to its body, except for a 429's wait" {
   for number in 201..=599 {
     status = u16(number)
     grants.Site.replies = [
@@ -186,7 +186,8 @@ test "every status but 200 means the same, whatever happens to its body" {
     ]
 
     whole = Catalog.probes(none)
-    for _ in 0..3 { expect Catalog.probes(none) == whole }
+    damaged: Catalog.probes = if status == 429 { :ok(:throttled(30s)) } else { whole }
+    for _ in 0..3 { expect Catalog.probes(none) == damaged }
   }
 }
 
