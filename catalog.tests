@@ -144,6 +144,43 @@ test "a wait that the catalog asks for holds, even if its query was interrupted"
   expect Catalog.queries[0] - start >= 1m
 }
 
+// An empty catalog. One query hangs until it's interrupted, and then still asks for a minute.
+type HangingCatalog {
+  hangs_at: Int,
+  // When each query was answered.
+  answered: List<MonotonicTime> = [],
+}
+
+fn HangingCatalog.answer<Item: Owned>(edit self) -> Answer<Item> {
+  hangs = @answered.size == @hangs_at
+  if hangs { _ = tasks.sleep(1h) }
+  @answered.push(Clock.monotonic())
+  if hangs { :throttled(1m) } else { :page(Page { items: [] }) }
+}
+
+HangingCatalog is Catalog {
+  fn probes(edit self, _cursor: Text?) -> Catalog.probes { :ok(@answer()) }
+  fn receptacles(edit self, _cursor: Text?) -> Catalog.receptacles { :ok(@answer()) }
+}
+
+test "a wait that a canceled reader was given holds for the next one" {
+  hangs_at = each(0, 1)  // That's the query for probes, or the one for receptacles.
+  with Catalog = HangingCatalog { hangs_at } {
+    if each(true, false) {
+      expect tasks.limit_waits(2s, () => read_inventory()) fails :canceled
+    } else {
+      expect tasks.cancel_when(
+        () => read_inventory(),
+        () => { _ = tasks.sleep(2s) },
+      ) fails :canceled
+    }
+
+    expect Catalog.answered.size == hangs_at + 1
+    expect read_inventory() succeeds
+    expect Catalog.answered[hangs_at + 1] - Catalog.answered[hangs_at] >= 1m
+  }
+}
+
 test "one reader's short wait doesn't cancel the long one that another was given"
     with Catalog = SlowCatalog { answers: [(100, :throttled(1m)), (200, :unavailable("down"))] } {
   sim.set_max_delay(0ms)

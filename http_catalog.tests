@@ -304,16 +304,20 @@ test "any Retry-After is passed on, whatever its status, its form and the catalo
 }
 
 // A supplier with no parts. It throttles one query, and notes when each one arrives.
-shared type ThrottlingSite {
+type ThrottlingSite {
   throttles_at: Int,
   reply: web.SendResult,
+  // How long that reply takes, unless the reader is interrupted first.
+  delay: Duration = 0s,
   queries: List<MonotonicTime> = [],
 }
 
 ThrottlingSite is grants.Site {
   fn send(edit self, _service: Str, _path: Str, _request: web.Request) -> grants.Site.send {
     @queries.push(Clock.monotonic())
-    :ok(if @queries.size == @throttles_at + 1 { @reply } else { web.reply(200, no_parts) })
+    if @queries.size != @throttles_at + 1 { return :ok(web.reply(200, no_parts)) }
+    _ = tasks.sleep(@delay)
+    :ok(@reply)
   }
 }
 
@@ -337,6 +341,19 @@ test "no reader comes back before a 429's wait of up to 30 s, however much of it
     expect read_inventory() succeeds
     queries = grants.Site.queries
     expect queries[throttles_at + 1] - queries[throttles_at] >= Duration.from_seconds(seconds)
+  }
+}
+
+test "a 429 that reaches a canceled reader holds back the next one" {
+  throttles_at = each(0, 1)
+  (reply, wait): (web.SendResult, Duration) =
+    each((web.reply(429, "", [("retry-after", "60")]), 1m), (:canceled(429), 30s))
+
+  with grants.Site = ThrottlingSite { throttles_at, reply, delay: 1h }, Catalog = HttpCatalog {} {
+    deadline = Clock.monotonic() + 2s
+    expect tasks.limit_waits(2s, () => read_inventory()) fails :canceled
+    expect read_inventory() succeeds
+    expect grants.Site.queries[throttles_at + 1] >= deadline + wait
   }
 }
 
