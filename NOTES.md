@@ -17,6 +17,7 @@ Rules 8 and 9 are for a plan by nets, and the others are for both kinds of plan.
 9. A net never gets fewer probes because nets of lower priority are on the board. It gets at least what it would on a board that has none of them.
 10. Asking for spares never changes which pads are probed, their parts, any reason, or the short nets.
 11. A program that doesn't ask for spares builds and answers as it did before there were any. So a plan and a bill gain no fields, which would break its patterns, and planning gains no failures.
+12. A wait that reaches the package from the catalog holds back every reader, whatever becomes of the one that got it.
 
 ## Other rules
 - The drilling clearance is a ring around each receptacle, so the board between two holes is at least the sum of their clearances. Two receptacles whose clearances just touch don't overlap.

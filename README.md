@@ -189,7 +189,7 @@ The search that picks the pads isn't proved. Its answer is checked on every call
 - The package only queries the catalog while it holds a turn, and makes one query in a turn. `HttpCatalog` sends at most one request for a query.
 - Both ways of planning take their turns from your `Pace`, and give each one back once. A query that got no answer, as after a timeout, a cancel or a `lost`, keeps its turn for a minute more. Nothing but review stops a function that's added to the package from abandoning another reader's turn.
 - No period of the stated length overlaps more turns from one `Pace` than the stated rate allows, however long each lasts.
-- A wait that the catalog asks for starts a pause at least that long, before the reader tries again or gives up. That isn't proved for a reader that's canceled during the query.
+- A wait that the catalog asks for starts a pause at least that long, before the reader tries again or gives up, even if it was canceled during the query.
 - No reader gets a turn during a pause, and no pause is ever shortened.
 - A reader only gets a turn if that leaves one for each reader that has waited longer.
 - At a rate of up to 64 queries in a period, `Pace` only puts a turn off during a pause, or when the rate is used up or kept for those readers.
@@ -206,7 +206,7 @@ The rules for the rate and for reading start from what the provider of `Catalog`
 - Which pads are picked by nets, which nets get scarce parts, and that the check of the search never panics. Whole plans are compared with a slow model's.
 - That a net gets at least as many probes as it would with all the nets of lower priority off the board.
 - That a crowded board of 2,000 nets takes under 10 seconds, with the sample catalog and plenty of stock.
-- That the one-line function `ask_once` passes each cursor and answer along unchanged. The proofs about pages and pauses stop on either side of it.
+- That the one-line function `ask_once` passes each cursor and answer along unchanged. The proofs about pages, and that a pause starts before the next try, stop on either side of it.
 - That `HttpCatalog` turns a response into the right answer: the JSON, the cursors, each status, Retry-After, the 30 s after a damaged 429, and which requests are `lost`.
 - That a read succeeds when the catalog answers, and which error it gives otherwise. That includes the retries, their doubling waits, `max_wait` and canceling.
 - How long `Pace` has a reader wait, that one which gives up leaves the line, and that a rate above 64 can be used in full.

@@ -80,6 +80,21 @@ pub fn read_inventory(limits: Limits = Limits {}) -> Inventory fails CatalogErro
       and result == Inventory(probes, receptacles)
   }
 
+  // A wait that the catalog asks for starts a pause, even if this reader is canceled or gives up.
+  claim after Catalog.probes returned reply {
+    match reply {
+      :ok(:throttled(some(asked))) | :cut_short(:ok(:throttled(some(asked)))) => has_paused(asked)
+      else => true
+    }
+  }
+
+  claim after Catalog.receptacles returned reply {
+    match reply {
+      :ok(:throttled(some(asked))) | :cut_short(:ok(:throttled(some(asked)))) => has_paused(asked)
+      else => true
+    }
+  }
+
   // Each query is for the page that's wanted, and the catalog's answer is passed on unchanged.
   // An interrupted answer may be incomplete, but a wait that it asks for still counts.
   probes = read_pages(limits, cursor => {
@@ -145,10 +160,12 @@ fn read_pages<Item: Owned + Copy>(
   fail :too_many_pages
 }
 
+spec fn has_paused(asked: Duration) -> Bool {
+  any Pace.pause(wait) returned _ { wait >= asked }
+}
+
 spec fn has_paused_as_asked<Item: Owned + Copy>() -> Bool {
-  after ask_once<Item> returned :throttled(some(asked)) {
-    any Pace.pause(wait) returned _ { wait >= asked }
-  }
+  after ask_once<Item> returned :throttled(some(asked)) { has_paused(asked) }
 }
 
 // The waits between attempts are pauses of Pace, so that they hold back other readers too.
