@@ -1,7 +1,7 @@
 # Notes
 
 ## Open questions about the spec
-- **What if the supplier has too few of a probe for all its spares?** The ticket gives each probe its percentage, but rule 5 keeps the bill within the stock, and spares mustn't change the chosen parts. Here the probe gets only the spares that are left, which may be none, and the plan doesn't flag that. Should it, or may a bill order more than is in stock?
+None.
 
 ## Rules that must always hold
 Rules 8 and 9 are for a plan by nets, and the others are for both kinds of plan.
@@ -10,7 +10,7 @@ Rules 8 and 9 are for a plan by nets, and the others are for both kinds of plan.
 2. Every tip is narrower than its pad, and suits the pad's finish.
 3. Each of my pads gets exactly one probe or one reason, and the reason is true.
 4. Every probe goes into the receptacle that comes with it, and its barrel fits the pitch. By nets, that's the pitch to the nearest probed pad.
-5. The bill of materials lists exactly the chosen parts and the spares that the plan gives, and never more than the supplier has.
+5. The bill of materials lists exactly the chosen parts and the spares that the plan gives, and never more than the supplier has. A probe that's running out gets only the spares that are left, and the plan has no flag for that.
 6. The catalog is never queried faster than its stated rate.
 7. A catalog that couldn't be read in full never passes for one that lacks parts.
 8. No net gets more probes than it wants, and none is left short while leftover parts would serve one of its pads beside the other probes as they stand.
