@@ -78,6 +78,29 @@ test "a probe moves aside for a later net, unless its net has no other open pad"
   expect unprobed(full) == ["B0 too_close A0 1.1"] and short_nets(full) == ["B 0 of 1"]
 }
 
+// Fifty lone nets go first, then A with these pads, and then B, which is too close to a pad at 0.
+fn busy_board(xs: [Coordinate]) -> List<BoardNet> {
+  List.filled_by(50, at => net_at("N{at}", [Mm.units((100 + 10 * at) * 10_000)], priority: 102))
+    + [net_at("B", [1.1], priority: 100), net_at("A", xs, priority: 101)]
+}
+
+test "a probe moves aside after many others have been placed" {
+  plan = plan_of(busy_board([0, 10]))
+  expect plan.chosen[50..].map(choice => choice.pad.x) == [1.1, 10] and plan.short.is_empty()
+  expect plan.unserved
+    == [Unprobed { id: PadId { net: 51, index: 0 }, pad: gold_pad(0), reason: :not_needed }]
+  expect plan.bill.probes == Map.of_pairs([("P100-dome", 52)])
+  expect plan.bill.receptacles == Map.of_pairs([("R100", 52)])
+}
+
+test "a higher priority still wins after many probes have been placed" {
+  plan = plan_of(busy_board([0]))
+  winner = PadId { net: 51, index: 0 }
+  expect plan.chosen[50..].map(choice => choice.id) == [winner] and short_nets(plan) == ["B 0 of 1"]
+  expect plan.unserved.map(refusal => refusal.reason)
+    == [:too_close(NetNeighbor { id: winner, pitch: 1.1 })]
+}
+
 test "a probe moves aside for its own net" {
   plan = plan_of([net_at("A", [1.1, 0, 2.2], wanted: 2)])
   expect probed(plan) == ["A1 P75-dome", "A2 P75-dome"] and unprobed(plan) == ["A0 not_needed"]
