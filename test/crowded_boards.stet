@@ -1,12 +1,16 @@
 // Checks that crowded boards of 2,000 nets and 5,000 pads are each planned in under 10 seconds.
 
-import probe_catalog { BoardNet, Finish, Inventory, Mm, Pad, Probe, Receptacle, TipStyle }
+import probe_catalog {
+  BoardNet, Finish, Inventory, Mm, NetChoice, NetPlan, Pad, Probe, Receptacle, TipStyle, Unprobed,
+}
 import random
+
+const plenty = 10_000
 
 // The fakes' sample catalog, which only tests can import.
 fn sample_catalog() -> Inventory {
   var probes = List<Probe>(), receptacles = List<Receptacle>()
-  stock = 10_000
+  stock = plenty
   sizes: [(Str, Mm, Mm, Mm, Mm)] = [
     ("100", 0.9, 1.37, 1.74, 0.4),
     ("75", 0.6, 1.02, 1.355, 0.275),
@@ -22,6 +26,24 @@ fn sample_catalog() -> Inventory {
   }
 
   Inventory(probes, receptacles)
+}
+
+// The sample's three series, with this many probes in all, and `kinds` of receptacle in each.
+fn large_catalog(probes: Size, probe_stock: Size, kinds: u16, receptacle_stock: Size) -> Inventory {
+  sample = sample_catalog()
+  Inventory(
+    List.filled_by(probes, at => Probe {
+      ..sample.probes[at % 3 * 3],
+      number: "P{at}",
+      tip: TipStyle.all[at % 7],
+      stock: probe_stock,
+    }),
+    List.filled_by(3 * Int(kinds), at => Receptacle {
+      ..sample.receptacles[at % 3],
+      number: "R{at}",
+      stock: receptacle_stock,
+    }),
+  )
 }
 
 // The pads are scattered over a square. The ground net goes first, with at least `ground_pads`.
@@ -44,17 +66,63 @@ fn board(side_mm: Int, ground_pads: Int, ground_probes: Int) -> List<BoardNet> {
   nets
 }
 
-fn main() {
+fn plan_in_time(label: Str, inventory: Inventory, nets: [BoardNet]) -> NetPlan {
+  start = Clock.monotonic()
+  plan = inventory.plan_by_nets(nets)
+  took = Clock.monotonic() - start
+
+  Console.print("{label}: {took.ms()} ms")
+  if plan.chosen.size + plan.unserved.size != 5_000 { panic("a pad has no answer") }
+  if took >= 10s { panic("planning took too long") }
+  plan
+}
+
+// A hash of a plan's pads, parts, reasons, short nets and bill.
+fn fingerprint(plan: NetPlan) -> u32 {
+  var text = ""
+  for NetChoice { id, probe, receptacle, .. } in plan.chosen {
+    text.add("{id.net} {id.index} {probe.number} {receptacle.number},")
+  }
+
+  for Unprobed { id, reason, .. } in plan.unserved { text.add("{id.net} {id.index} {reason},") }
+  for net in plan.short { text.add("{net.net} {net.got},") }
+  for quantities in [plan.bill.probes, plan.bill.receptacles] {
+    for number, quantity in quantities { text.add("{number} {quantity},") }
+  }
+
+  var hash: u32 = 0
+  for byte in text.bytes { hash = hash *% 1_000_003 +% u32(byte) }
+  hash
+}
+
+fn plan_from_sample_catalog() {
   for side_mm in [2, 40, 70, 100, 200] {
     for (ground_pads, ground_probes) in [(1, 1), (1_000, 100), (3_001, 1), (3_001, 3_001)] {
-      nets = board(side_mm, ground_pads, ground_probes)
-      start = Clock.monotonic()
-      plan = sample_catalog().plan_by_nets(nets)
-      took = Clock.monotonic() - start
-
-      Console.print("{side_mm} mm, {ground_probes} of {ground_pads} ground pads: {took.ms()} ms")
-      if plan.chosen.size + plan.unserved.size != 5_000 { panic("a pad has no answer") }
-      if took >= 10s { panic("planning took too long") }
+      label = "{side_mm} mm, {ground_probes} of {ground_pads} ground pads"
+      _ = plan_in_time(label, sample_catalog(), board(side_mm, ground_pads, ground_probes))
     }
   }
+}
+
+// These boards are too large for the slow model, so each plan is pinned by its fingerprint.
+fn plan_from_large_catalogs() {
+  cases: [(Str, Inventory, Int, u32)] = [
+    ("20 kinds run out", large_catalog(5_000, plenty, 20, 25), 1_492, 1_329_353_720),
+    ("one kind runs out", large_catalog(5_000, plenty, 1, 500), 1_492, 833_782_899),
+    ("probes run out, 20 kinds", large_catalog(1_000, 2, 20, plenty), 1_716, 2_802_243_476),
+    ("probes run out, one kind", large_catalog(1_000, 2, 1, plenty), 1_716, 708_003_932),
+    ("1,000 kinds", large_catalog(5_000, plenty, 1_000, plenty), 1_950, 751_443_348),
+    ("20,000 probes", large_catalog(20_000, plenty, 100, plenty), 1_950, 2_353_294_480),
+    ("both run out", large_catalog(400, 5, 5, 100), 1_489, 4_185_867_999),
+  ]
+
+  for (label, inventory, probes, expected) in cases {
+    plan = plan_in_time(label, inventory, board(150, 1, 1))
+    if plan.chosen.size != probes or fingerprint(plan) != expected { panic("the plan has changed") }
+  }
+}
+
+fn main() {
+  plan_from_sample_catalog()
+  plan_from_large_catalogs()
 }
