@@ -46,6 +46,44 @@ fn large_catalog(probes: Size, probe_stock: Size, kinds: u16, receptacle_stock: 
   )
 }
 
+type Shortage = nothing | probes | receptacles | both
+
+// A catalog of up to 12 series, whose sizes are scattered around the sample's so that few parts are
+// alike. Whatever is short has enough for at most 1,500 pads.
+fn drawn_catalog(edit rng: random.Rng, shortage: Shortage) -> Inventory {
+  sample = sample_catalog()
+  series = 3 * (1 + rng.below(4))
+  lacks_probes = shortage is :probes | :both
+  lacks_receptacles = shortage is :receptacles | :both
+  probe_count = 200 + rng.below(if lacks_probes { 550 } else { 4_800 })
+  receptacle_count = 30 + rng.below(if lacks_receptacles { 120 } else { 2_970 })
+
+  probes = List.filled_by(probe_count, at => {
+    like = sample.probes[at % 3 * 3]
+    Probe {
+      number: "P{at}",
+      series: "S{at % series}",
+      tip: TipStyle.all[rng.below(7)],
+      tip_diameter: like.tip_diameter + Mm.units(rng.below(2_000) - 1_000),
+      barrel_diameter: like.barrel_diameter - Mm.units(rng.below(1_000)),
+      stock: if lacks_probes { 1_500 / probe_count } else { plenty },
+    }
+  })
+
+  receptacles = List.filled_by(receptacle_count, at => {
+    like = sample.receptacles[at % 3]
+    Receptacle {
+      ..like,
+      number: "R{at}",
+      series: "S{at % series}",
+      diameter: like.diameter + Mm.units(rng.below(1_000)),
+      stock: if lacks_receptacles { 1_500 / receptacle_count } else { plenty },
+    }
+  })
+
+  Inventory(probes, receptacles)
+}
+
 // The pads are scattered over a square. The ground net goes first, with at least `ground_pads`.
 fn board(side_mm: Int, ground_pads: Int, ground_probes: Int) -> List<BoardNet> {
   var rng = random.new(1)
@@ -122,7 +160,19 @@ fn plan_from_large_catalogs() {
   }
 }
 
+fn plan_from_drawn_catalogs() {
+  var rng = random.new(1)
+  for _ in 0..2 {
+    for shortage in Shortage.all {
+      inventory = drawn_catalog(edit rng, shortage)
+      label = "{inventory.probes.size} probes and {inventory.receptacles.size} receptacles"
+      _ = plan_in_time("{label}, short of {shortage}", inventory, board(150, 1, 1))
+    }
+  }
+}
+
 fn main() {
   plan_from_sample_catalog()
+  plan_from_drawn_catalogs()
   plan_from_large_catalogs()
 }
