@@ -11,8 +11,8 @@ type Candidate {
   least_room: Int,
   // The square of the distance to the nearest other probed pad.
   room: Int = all_the_room,
-  // The best pairing for that room, before any stock is taken, and its place in the ranking.
-  best: (Size, Pairing)?,
+  // The best pairing for that room, before any stock is taken.
+  best: Pairing?,
   // The probed candidates that it's too close to, and if it's probed, those that it blocks.
   blockers: List<Size> = [],
   blocked: List<Size> = [],
@@ -72,7 +72,7 @@ fn in_order(nets: [BoardNet], shelf: Shelf) -> List<(Size, BoardNet)> {
     .map(((at, net, _)) => (at, net))
 }
 
-fn Shelf.best_alone(self, pad: Pad) -> (Size, Pairing)? { @best(pad, all_the_room, @stock) }
+fn Shelf.best_alone(self, pad: Pad) -> Pairing? { @best(pad, all_the_room, @stock) }
 
 fn Layout.candidate(self, at: Size) -> edit Candidate {
   @candidates.get(at) else panic("candidates are never removed")
@@ -97,7 +97,7 @@ fn Layout.take_widest(edit self, candidates: [Size]) -> Bool {
   var widest: Opening? = none
   for at in candidates {
     // Sharing the stock out is slow, so it's skipped if even the pad's best parts wouldn't win.
-    (_, best) = @candidate(at).best else continue
+    best = @candidate(at).best else continue
     if widest is some(so_far) and best.barrel <= so_far.barrel { continue }
 
     opening = @opening(at) else continue
@@ -166,8 +166,13 @@ fn Layout.share_out(self, take line: List<Size>, added: Size) -> Opening? {
     candidate = @candidate(at)
     room = if at == added { candidate.room } else { min(candidate.room, @distance(at, added)) }
 
-    (skip, _) = try candidate.best
-    (_, pairing) = try @shelf.best(candidate.pad, room, stock, skip)
+    best = try candidate.best
+    pairing = if stock.can_supply(best, room) {
+      best
+    } else {
+      try @shelf.best(candidate.pad, room, stock, skip: best.rank)
+    }
+
     stock.remove(pairing)
     if at == added { barrel = pairing.barrel }
   }

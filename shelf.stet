@@ -2,55 +2,83 @@
 
 part of probe_catalog
 
-// A probe and a receptacle that holds it, by their places in the inventory. `room` is the square of
-// the least pitch that they fit.
-data Pairing { probe: Size, receptacle: Size, tip: Mm, barrel: Mm, room: Int }
+// A part's place among the inventory's probes, followed by its receptacles.
+type PartId = Int
+
+// A probe and a receptacle that holds it. `rank` is the probe's place among all that suit the
+// finish, and `room` is the square of the least pitch that they fit.
+data Pairing { probe: PartId, receptacle: PartId, rank: Size, barrel: Mm, room: Int }
 
 // The room of a pad that has no probed neighbor.
 const all_the_room = Int.max_value()
 
-// The pairings for each finish are best first, in the order that `choose` would take them.
-type Shelf { pairings: List<List<Pairing>>, stock: Stock }
+// Each finish has its series, in the order of their best probes.
+type Shelf { series: List<List<Series>>, stock: Stock }
 
-// How many of each part there are, by its place in the inventory.
-type Stock { probes: List<Size>, receptacles: List<Size> }
+// One series' probes for a finish, and its receptacles. Both are best first, in the order that
+// `choose` would take them. They aren't paired in advance, since there can be millions of pairings.
+type Series { probes: List<ShelvedProbe>, receptacles: List<ShelvedReceptacle>, bound: Bound }
+
+data ShelvedProbe { id: PartId, rank: Size, tip: Mm, barrel: Mm }
+data ShelvedReceptacle { id: PartId, diameter: Mm, room: Int }
+
+// No pairing of a series has a lower rank, a narrower tip or less room than this.
+data Bound { rank: Size, tip: Mm, room: Int }
+
+// How many of each part there are.
+type Stock { counts: List<Size> }
 
 fn Shelf.new(inventory: Inventory) -> Shelf {
-  Shelf {
-    pairings: Finish.all.map(finish => ranked_pairings(inventory, suitable_tips(finish))),
-    stock: Stock {
-      probes: inventory.probes.map(probe => probe.stock),
-      receptacles: inventory.receptacles.map(receptacle => receptacle.stock),
-    },
-  }
+  counts = inventory.probes.map(probe => probe.stock)
+    + inventory.receptacles.map(receptacle => receptacle.stock)
+  receptacles = ranked_receptacles(inventory)
+  series = Finish.all.map(finish => ranked_series(inventory, suitable_tips(finish), receptacles))
+  Shelf { series, stock: Stock { counts } }
 }
 
-fn ranked_pairings(inventory: Inventory, tips: [TipStyle]) -> List<Pairing> {
-  probes = with_places(inventory.probes)
-    .filter(((_, probe)) => probe.stock > 0 and tips.has(probe.tip))
-    .sorted_by(((_, probe)) => rank(probe, tips))
+// Each series' receptacles, slimmest first.
+fn ranked_receptacles(inventory: Inventory) -> Map<Text, List<ShelvedReceptacle>> {
   receptacles = with_places(inventory.receptacles)
     .filter(((_, receptacle)) => receptacle.stock > 0)
     .sorted_by(((_, receptacle)) => (receptacle.footprint(), receptacle.number[..]))
 
-  var pairings = List<Pairing>()
-  for (probe_at, probe) in probes {
-    for (receptacle_at, receptacle) in receptacles {
-      if receptacle.series != probe.series or probe.barrel_diameter > receptacle.diameter {
-        continue
-      }
-
-      pairings.push(Pairing {
-        probe: probe_at,
-        receptacle: receptacle_at,
-        tip: probe.tip_diameter,
-        barrel: probe.barrel_diameter,
-        room: receptacle.room(),
-      })
-    }
+  var by_series = Map<Text, List<ShelvedReceptacle>>()
+  for (at, receptacle) in receptacles {
+    by_series.get_or_insert(receptacle.series, []).push(ShelvedReceptacle {
+      id: inventory.probes.size + at,
+      diameter: receptacle.diameter,
+      room: receptacle.room(),
+    })
   }
 
-  pairings
+  by_series
+}
+
+fn ranked_series(
+  inventory: Inventory,
+  tips: [TipStyle],
+  receptacles: Map<Text, List<ShelvedReceptacle>>,
+) -> List<Series> {
+  probes = with_places(inventory.probes)
+    .filter(((_, probe)) => probe.stock > 0 and tips.has(probe.tip))
+    .sorted_by(((_, probe)) => rank(probe, tips))
+
+  var by_name = Map<Text, Series>()
+  for place, (id, probe) in probes {
+    holders = receptacles.get(probe.series) else continue
+    slimmest = holders.first() else panic("a series is only added with a receptacle")
+    tip = probe.tip_diameter
+    edit series = by_name.get_or_insert_by(probe.series, () => Series {
+      probes: [],
+      receptacles: holders,
+      bound: Bound { rank: place, tip, room: slimmest.room },
+    })
+
+    series.probes.push(ShelvedProbe { id, rank: place, tip, barrel: probe.barrel_diameter })
+    series.bound.tip = min(series.bound.tip, tip)
+  }
+
+  by_name.values()
 }
 
 fn with_places<T: Owned + Copy>(items: [T]) -> List<(Size, T)> {
@@ -65,31 +93,60 @@ fn Receptacle.room(self) -> Int {
   pitch * pitch
 }
 
-// Returns the pad's best pairing that fits `room` and is in `stock`, and its place in the ranking.
-// A caller that knows that the first few won't do can skip them.
-fn Shelf.best(self, pad: Pad, room: Int, stock: Stock, skip: Size = 0) -> (Size, Pairing)? {
-  pairings = @pairings.get(Int(pad.finish)) else panic("each finish has its pairings")
-  for at in skip..pairings.size {
-    pairing = pairings[at]
-    if pairing.room <= room and pairing.tip < pad.diameter and stock.has(pairing) {
-      return (at, pairing)
-    }
+// Returns the pad's best pairing that fits `room` and is in `stock`. A caller that knows that the
+// first few ranks won't do can skip them.
+fn Shelf.best(self, pad: Pad, room: Int, stock: Stock, skip: Size = 0) -> Pairing? {
+  ranked = @series.get(Int(pad.finish)) else panic("each finish has its series")
+  var best: Pairing? = none
+  for series in ranked {
+    if best is some(so_far) and so_far.rank < series.bound.rank { break }
+    if not series.bound.fits(pad, room) { continue }
+
+    pairing = series.best(pad, room, stock, skip) else continue
+    if best is not some(so_far) or pairing.rank < so_far.rank { best = pairing }
   }
 
-  none
+  best
 }
 
-fn Stock.has(self, pairing: Pairing) -> Bool {
-  probes = @probes.get(pairing.probe) else panic("a pairing's probe is listed")
-  receptacles = @receptacles.get(pairing.receptacle) else panic("a pairing's receptacle is listed")
-  probes > 0 and receptacles > 0
+fn Bound.fits(self, pad: Pad, room: Int) -> Bool { @tip < pad.diameter and @room <= room }
+
+fn Series.best(self, pad: Pad, room: Int, stock: Stock, skip: Size) -> Pairing? {
+  widest = @widest_held(room, stock)
+  held = @probes[@probes.partition_point(each => each.rank < skip or each.barrel > widest)..]
+  ShelvedProbe { id, rank: place, barrel, .. } =
+    try held.first_where(each => each.tip < pad.diameter and stock.has(each.id))
+  receptacle = @receptacles.first_where(each => barrel <= each.diameter and stock.has(each.id))
+    else panic("a receptacle that holds the barrel is in stock")
+  Pairing { probe: id, receptacle: receptacle.id, rank: place, barrel, room: receptacle.room }
+}
+
+// A probe has a receptacle that fits `room` and is in `stock` just if its barrel is no wider than
+// this.
+fn Series.widest_held(self, room: Int, stock: Stock) -> Mm {
+  first = @probes.first() else panic("a series is only added with a probe")
+  var widest: Mm = 0
+  for receptacle in @receptacles {
+    if receptacle.room > room or widest >= first.barrel { break }
+    if stock.has(receptacle.id) { widest = max(widest, receptacle.diameter) }
+  }
+
+  widest
+}
+
+fn Stock.has(self, id: PartId) -> Bool {
+  count = @counts.get(id) else panic("each part has a place")
+  count > 0
+}
+
+fn Stock.can_supply(self, pairing: Pairing, room: Int) -> Bool {
+  pairing.room <= room and @has(pairing.probe) and @has(pairing.receptacle)
 }
 
 fn Stock.remove(edit self, pairing: Pairing) {
-  edit probes = @probes.get(pairing.probe) else panic("a pairing's probe is listed")
-  edit receptacles =
-    @receptacles.get(pairing.receptacle) else panic("a pairing's receptacle is listed")
-  if probes == 0 or receptacles == 0 { panic("only parts that are in stock are removed") }
-  probes -= 1
-  receptacles -= 1
+  for id in [pairing.probe, pairing.receptacle] {
+    edit count = @counts.get(id) else panic("each part has a place")
+    if count == 0 { panic("only parts that are in stock are removed") }
+    count -= 1
+  }
 }

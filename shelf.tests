@@ -14,14 +14,15 @@ test "the shelf hands out the same parts as choose, until they run out" (seed: u
     pad = pad_of(Mm.units(4_000 + rng.below(8) * 1_000), Finish.all[rng.below(8)])
     pitch = Mm.units(7_700 + rng.below(5) * 5_000 - rng.below(2))
     neighbor = Neighbor { index: 0, pitch }
-    (_, pairing) = shelf.best(pad, pitch.units.pow(2), stock) else {
+    pairing = shelf.best(pad, pitch.units.pow(2), stock) else {
       expect choose(inventory, pad, neighbor, bill) fails _
       continue
     }
 
     Parts { probe, receptacle } = choose(inventory, pad, neighbor, bill)
     expect inventory.probes[pairing.probe] == probe
-    expect inventory.receptacles[pairing.receptacle] == receptacle
+    expect inventory.receptacles[pairing.receptacle - inventory.probes.size] == receptacle
+    expect shelf.best(pad, pitch.units.pow(2), stock, skip: pairing.rank) == pairing
     stock.remove(pairing)
     bill.probes.increment(probe.number)
     bill.receptacles.increment(receptacle.number)
