@@ -43,11 +43,15 @@ fn pick_pads(inventory: Inventory, nets: [BoardNet]) -> List<PadId> {
 
 fn Layout.new(inventory: Inventory, nets: [BoardNet]) -> Layout {
   var layout = Layout { shelf: Shelf(inventory) }
+  var least_rooms = Map<(Finish, Mm), Int>()
   for turn, (at, net) in in_order(nets, layout.shelf) {
     var candidates = List<Size>()
     for index, pad in net.pads {
       best = layout.shelf.best_alone(pad) else continue
-      least_room = inventory.least_room(pad) else panic("parts that are in stock are listed")
+      least_room = least_rooms.get_or_insert_by((pad.finish, pad.diameter), () => {
+        inventory.least_room(pad) else panic("parts that are in stock are listed")
+      })
+
       candidates.push(layout.candidates.size)
       layout.candidates.push(Candidate {
         id: PadId { net: at, index },
