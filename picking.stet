@@ -2,6 +2,9 @@
 
 part of probe_catalog
 
+// Recording the sharings costs about as much as trying one pad, and old ones slow each try down.
+const tries_between_records = 16
+
 // A pad that would be served if it were alone on the board.
 type Candidate {
   id: PadId,
@@ -29,6 +32,10 @@ type Layout {
   // The probed candidates by number, and the same in an order in which they all get parts.
   probed: List<Size> = [],
   line: List<Size> = [],
+  // How the stock went out in those two orders, as it was `tries` pads ago.
+  by_number: Sharing = Sharing {},
+  by_line: Sharing = Sharing {},
+  tries: Int = 0,
 }
 
 // An open candidate, the barrel that it would get, and the line that would give it that.
@@ -37,7 +44,10 @@ type Opening { candidate: Size, barrel: Mm, line: List<Size> }
 // Returns the pads to probe, in the order in which they take their parts.
 fn pick_pads(inventory: Inventory, nets: [BoardNet]) -> List<PadId> {
   var layout = Layout(inventory, nets)
-  while layout.add_probe() {}
+  while layout.add_probe() {
+    if layout.tries >= tries_between_records { layout.record_sharings() }
+  }
+
   layout.line.map(at => layout.candidate(at).id)
 }
 
@@ -84,6 +94,12 @@ fn Layout.candidate(self, at: Size) -> edit Candidate {
 
 fn Layout.net(self, turn: Size) -> edit Demand { @nets.get(turn) else panic("each turn has a net") }
 
+fn Layout.record_sharings(edit self) {
+  @by_number = @sharing(@probed, @by_number)
+  @by_line = @sharing(@line, @by_line)
+  @tries = 0
+}
+
 // Gives a probe to the first short net that can take one, and returns false if none can. It starts
 // from the first net each time, since the last probe may have freed room or stock.
 fn Layout.add_probe(edit self) -> Bool {
@@ -104,6 +120,7 @@ fn Layout.take_widest(edit self, candidates: [Size]) -> Bool {
     best = @candidate(at).best else continue
     if widest is some(so_far) and best.barrel <= so_far.barrel { continue }
 
+    @tries += 1
     opening = @opening(at) else continue
     if widest is not some(so_far) or opening.barrel > so_far.barrel { widest = opening }
   }
@@ -153,8 +170,8 @@ fn Layout.move_aside(edit self, blocker: Size, added: Size) -> Bool {
 // Stock goes out in the nets' order. If that would leave a pad without parts, the new one goes last
 // instead, so that it's always open if leftover parts would serve it.
 fn Layout.opening(self, candidate: Size) -> Opening? {
-  @share_out(with_number(@probed, candidate), candidate)
-    else @share_out(@line + [candidate], candidate)
+  @share_out(with_number(@probed, candidate), candidate, @by_number)
+    else @share_out(@line + [candidate], candidate, @by_line)
 }
 
 fn with_number(sorted: [Size], candidate: Size) -> List<Size> {
@@ -164,20 +181,12 @@ fn with_number(sorted: [Size], candidate: Size) -> List<Size> {
 
 // Has each candidate in the line take its best parts that are left, as if `added` were probed.
 // Returns none if one gets no parts.
-fn Layout.share_out(self, take line: List<Size>, added: Size) -> Opening? {
-  var stock = copy @shelf.stock, barrel: Mm? = none
+fn Layout.share_out(self, take line: List<Size>, added: Size, earlier: Sharing) -> Opening? {
+  var handout = Handout { shelf: @shelf, earlier, left: @shelf.stock }, barrel: Mm? = none
   for at in line {
     candidate = @candidate(at)
     room = if at == added { candidate.room } else { min(candidate.room, @distance(at, added)) }
-
-    best = try candidate.best
-    pairing = if stock.can_supply(best, room) {
-      best
-    } else {
-      try @shelf.best(candidate.pad, room, stock, skip: best.rank)
-    }
-
-    stock.remove(pairing)
+    pairing = try handout.serve(at, candidate, room)
     if at == added { barrel = pairing.barrel }
   }
 

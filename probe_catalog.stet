@@ -16,6 +16,7 @@ part parts
 part choosing
 part planning
 part shelf
+part sharing
 part picking
 part nets
 part net_reasons

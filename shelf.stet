@@ -12,8 +12,9 @@ data Pairing { probe: PartId, receptacle: PartId, rank: Size, barrel: Mm, room: 
 // The room of a pad that has no probed neighbor.
 const all_the_room = Int.max_value()
 
-// Each finish has its series, in the order of their best probes.
-type Shelf { series: List<List<Series>>, stock: Stock }
+// For each finish, `series` is in the order of their best probes, and `bounds` has each usable
+// part's bound.
+type Shelf { series: List<List<Series>>, bounds: List<List<Bound?>>, stock: Stock }
 
 // One series' probes for a finish, and its receptacles. Both are best first, in the order that
 // `choose` would take them. They aren't paired in advance, since there can be millions of pairings.
@@ -22,7 +23,7 @@ type Series { probes: List<ShelvedProbe>, receptacles: List<ShelvedReceptacle>, 
 data ShelvedProbe { id: PartId, rank: Size, tip: Mm, barrel: Mm }
 data ShelvedReceptacle { id: PartId, diameter: Mm, room: Int }
 
-// No pairing of a series has a lower rank, a narrower tip or less room than this.
+// No pairing of a series, or with a part, has a lower rank, a narrower tip or less room than this.
 data Bound { rank: Size, tip: Mm, room: Int }
 
 // How many of each part there are.
@@ -33,7 +34,8 @@ fn Shelf.new(inventory: Inventory) -> Shelf {
     + inventory.receptacles.map(receptacle => receptacle.stock)
   receptacles = ranked_receptacles(inventory)
   series = Finish.all.map(finish => ranked_series(inventory, suitable_tips(finish), receptacles))
-  Shelf { series, stock: Stock { counts } }
+  bounds = series.map(ranked => bounds_by_part(ranked, counts.size))
+  Shelf { series, bounds, stock: Stock { counts } }
 }
 
 // Each series' receptacles, slimmest first.
@@ -81,6 +83,23 @@ fn ranked_series(
   by_name.values()
 }
 
+fn bounds_by_part(ranked: [Series], parts: Size) -> List<Bound?> {
+  var bounds = List<Bound?>.filled(parts, none)
+  for series in ranked {
+    for probe in series.probes {
+      edit bound = bounds.get(probe.id) else panic("each part has a place")
+      bound = Bound { ..series.bound, rank: probe.rank, tip: probe.tip }
+    }
+
+    for receptacle in series.receptacles {
+      edit bound = bounds.get(receptacle.id) else panic("each part has a place")
+      bound = Bound { ..series.bound, room: receptacle.room }
+    }
+  }
+
+  bounds
+}
+
 fn with_places<T: Owned + Copy>(items: [T]) -> List<(Size, T)> {
   List.filled_by(items.size, at => (at, items[at]))
 }
@@ -107,6 +126,13 @@ fn Shelf.best(self, pad: Pad, room: Int, stock: Stock, skip: Size = 0) -> Pairin
   }
 
   best
+}
+
+// Returns false if the pad has no pairing with this part that's better than `pairing`.
+fn Shelf.may_beat(self, id: PartId, pairing: Pairing, pad: Pad, room: Int) -> Bool {
+  bounds = @bounds.get(Int(pad.finish)) else panic("each finish has its bounds")
+  bound = bounds.get(id) else panic("each part has a place")
+  bound is some(least) and least.rank <= pairing.rank and least.fits(pad, room)
 }
 
 fn Bound.fits(self, pad: Pad, room: Int) -> Bool { @tip < pad.diameter and @room <= room }

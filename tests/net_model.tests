@@ -169,9 +169,9 @@ fn Model.plan(self, spare_percent: Int = 0) -> NetPlan {
 }
 
 // The pads are on a small grid of 0.635 mm, so that they crowd each other and their pitches tie.
-fn crowded_nets(edit rng: random.Rng) -> List<BoardNet> {
-  side = 3 + rng.below(10)
-  List.filled_by(1 + rng.below(10), at => BoardNet {
+fn crowded_nets(edit rng: random.Rng, most_nets: Int = 10) -> List<BoardNet> {
+  side = 3 + rng.below(most_nets)
+  List.filled_by(1 + rng.below(most_nets), at => BoardNet {
     name: "N{at % 3}",
     pads: List.filled_by(rng.below(5), _ => Pad {
       name: "TP",
@@ -207,6 +207,14 @@ test "a plan by nets is the slow planner's" (seed: u32) {
     nets = crowded_nets(edit rng)
     expect inventory.plan_by_nets(nets) == Model(inventory, nets).plan()
   }
+}
+
+// Earlier sharings are only recorded once many pads have been tried.
+test "a plan of more nets than the stock can serve is the slow planner's" (seed: u32) {
+  var rng = random.new(seed)
+  inventory = odd_inventory(edit rng, 5)
+  nets = crowded_nets(edit rng, most_nets: 30)
+  expect inventory.plan_by_nets(nets) == Model(inventory, nets).plan()
 }
 
 test "a plan with spares is the slow planner's" (seed: u32, percent: SparePercent) {
