@@ -170,8 +170,17 @@ fn Layout.move_aside(edit self, blocker: Size, added: Size) -> Bool {
 // Stock goes out in the nets' order. If that would leave a pad without parts, the new one goes last
 // instead, so that it's always open if leftover parts would serve it.
 fn Layout.opening(self, candidate: Size) -> Opening? {
-  @share_out(with_number(@probed, candidate), candidate, @by_number)
-    else @share_out(@line + [candidate], candidate, @by_line)
+  in_turn = with_number(@probed, candidate)
+
+  // The two lines mostly start alike, and that much is only served once.
+  var start = Handout { shelf: @shelf, earlier: @by_number, left: @shelf.stock }, served: Size = 0
+  while @line.get(served) is some(at) and in_turn.get(served) == at {
+    _ = try start.serve(at, @candidate(at), @room_beside(at, candidate))
+    served += 1
+  }
+
+  @share_out(in_turn, served, start.left, candidate, @by_number)
+    else @share_out(@line + [candidate], served, start.left, candidate, @by_line)
 }
 
 fn with_number(sorted: [Size], candidate: Size) -> List<Size> {
@@ -179,14 +188,19 @@ fn with_number(sorted: [Size], candidate: Size) -> List<Size> {
   sorted[..at] + [candidate] + sorted[at..]
 }
 
-// Has each candidate in the line take its best parts that are left, as if `added` were probed.
-// Returns none if one gets no parts.
-fn Layout.share_out(self, take line: List<Size>, added: Size, earlier: Sharing) -> Opening? {
-  var handout = Handout { shelf: @shelf, earlier, left: @shelf.stock }, barrel: Mm? = none
-  for at in line {
-    candidate = @candidate(at)
-    room = if at == added { candidate.room } else { min(candidate.room, @distance(at, added)) }
-    pairing = try handout.serve(at, candidate, room)
+// Has each candidate in the line take its best parts that are left, as if `added` were probed. The
+// first `served` already have. Returns none if one gets no parts.
+fn Layout.share_out(
+  self,
+  take line: List<Size>,
+  served: Size,
+  take left: Stock,
+  added: Size,
+  earlier: Sharing,
+) -> Opening? {
+  var handout = Handout { shelf: @shelf, earlier, left }, barrel: Mm? = none
+  for at in line.slice(served, line.size) else panic("only the line's candidates are served") {
+    pairing = try handout.serve(at, @candidate(at), @room_beside(at, added))
     if at == added { barrel = pairing.barrel }
   }
 
@@ -195,6 +209,12 @@ fn Layout.share_out(self, take line: List<Size>, added: Size, earlier: Sharing) 
     barrel: barrel else panic("the added candidate is in the line"),
     line,
   }
+}
+
+// The room that a candidate would have if `added` were probed.
+fn Layout.room_beside(self, at: Size, added: Size) -> Int {
+  room = @candidate(at).room
+  if at == added { room } else { min(room, @distance(at, added)) }
 }
 
 // Puts a probe on a candidate. `line` includes it.
