@@ -24,15 +24,16 @@ type Handout {
 
 // Gives a candidate its best parts that are left and fit `room`, which is at most its own.
 inline fn Handout.serve(edit self, at: Size, candidate: Candidate, room: Int) -> Pairing? {
-  pairing = try (@same_as_earlier(at, candidate.pad, room) else @search(candidate, room))
+  best = try candidate.best
+  pairing = if @left.can_supply(best, room) {
+    best
+  } else {
+    try (@same_as_earlier(at, candidate.pad, room)
+      else @shelf.best(candidate.pad, room, @left, skip: best.rank))
+  }
+
   @left.remove(pairing)
   pairing
-}
-
-fn Handout.search(self, candidate: Candidate, room: Int) -> Pairing? {
-  best = try candidate.best
-  if @left.can_supply(best, room) { return best }
-  @shelf.best(candidate.pad, room, @left, skip: best.rank)
 }
 
 // Returns the candidate's earlier pairing, if that's sure to be its best again. A better one would
