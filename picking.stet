@@ -12,7 +12,8 @@ type Candidate {
   // Its net's place in the order.
   turn: Size,
   least_room: Int,
-  // The square of the distance to the nearest other probed pad.
+  // The square of the distance to the nearest other probed pad. It's only exact within the layout's
+  // `reach`, since any parts fit beyond that.
   room: Int = all_the_room,
   // The best pairing for that room, before any stock is taken.
   best: Pairing?,
@@ -27,7 +28,10 @@ type Demand { candidates: List<Size>, clear: List<Size>, missing: Int }
 // Candidates are numbered in the nets' order, and within a net as they were listed.
 type Layout {
   shelf: Shelf,
+  // The widest pitch that any listed receptacle needs.
+  reach: Mm,
   candidates: List<Candidate> = [],
+  left_to_right: List<Size> = [],
   nets: List<Demand> = [],
   // The probed candidates by number, and the same in an order in which they all get parts.
   probed: List<Size> = [],
@@ -52,7 +56,8 @@ fn pick_pads(inventory: Inventory, nets: [BoardNet]) -> List<PadId> {
 }
 
 fn Layout.new(inventory: Inventory, nets: [BoardNet]) -> Layout {
-  var layout = Layout { shelf: Shelf(inventory) }
+  reach = inventory.receptacles.map(receptacle => receptacle.footprint()).max() else 0
+  var layout = Layout { shelf: Shelf(inventory), reach }
   var least_rooms = Map<(Finish, Mm), Int>()
   for turn, (at, net) in in_order(nets, layout.shelf) {
     var candidates = List<Size>()
@@ -75,6 +80,7 @@ fn Layout.new(inventory: Inventory, nets: [BoardNet]) -> Layout {
     layout.nets.push(Demand { candidates, clear: candidates, missing: net.wanted })
   }
 
+  layout.left_to_right = layout.all_candidates().sorted_by(at => layout.x(at))
   layout
 }
 
@@ -224,7 +230,7 @@ fn Layout.place(edit self, added: Size, take line: List<Size>) {
   @probed = with_number(@probed, added)
   @line = line
 
-  for at in 0..@candidates.size {
+  for at in @near(added) {
     if at == added { continue }
     distance = @distance(at, added)
     if distance < @candidate(at).room { @set_room(at, distance) }
@@ -248,7 +254,7 @@ fn Layout.lift(edit self, lifted: Size) {
     if @candidate(at).blockers.is_empty() { @mark_clear(at) }
   }
 
-  for at in 0..@candidates.size {
+  for at in @near(lifted) {
     if @distance(at, lifted) == @candidate(at).room { @set_room(at, @measure_room(at)) }
   }
 }
@@ -277,6 +283,20 @@ fn Layout.set_room(edit self, at: Size, room: Int) {
   @candidate(at).room = room
   @candidate(at).best = best
 }
+
+// The candidates in a strip of the board, which has all that are within `reach` of this one.
+fn Layout.near(self, at: Size) -> List<Size> {
+  x = @x(at)
+  rest = @left_to_right[@left_to_right.partition_point(other => x - @x(other) > @reach)..]
+  strip = rest[..rest.partition_point(other => @x(other) - x <= @reach)]
+
+  // If that's most of the board, it's quicker to visit them all in the order that they're stored.
+  if strip.size <= @candidates.size / 2 { copy strip } else { @all_candidates() }
+}
+
+fn Layout.all_candidates(self) -> List<Size> { List.filled_by(@candidates.size, at => Size(at)) }
+
+fn Layout.x(self, at: Size) -> Coordinate { @candidate(at).pad.x }
 
 // The square of the distance between two candidates.
 fn Layout.distance(self, a: Size, b: Size) -> Int {

@@ -17,6 +17,14 @@ test "probed pads change to slimmer parts to make room" {
   expect probed(plan) == ["A0 P50-dome", "B0 P50-dome", "C0 P75-dome"] and plan.short.is_empty()
 }
 
+test "a probe takes a pad's room right up to the widest pitch, on either side" {
+  lone = [net_at("C", [-100]), net_at("D", [100]), net_at("E", [200]), net_at("F", [300])]
+  (x, picked): (Coordinate, Str) =
+    each((2.5399, "B1"), (-2.5399, "B1"), (2.54, "B0"), (-2.54, "B0"))
+  plan = plan_of([net_at("A", [0], priority: 1), net_at("B", [x, 50])] + lone)
+  expect probed(plan)[1] == "{picked} P100-dome"
+}
+
 test "a net takes the pad that would get the widest barrel" {
   pads = [gold_pad(1.27), gold_pad(10, 0.8), gold_pad(20)]
   plan = plan_of([net_at("A", [0]), BoardNet { name: "B", pads }])

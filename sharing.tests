@@ -7,7 +7,7 @@ fn Layout.shake(edit self, edit rng: random.Rng) -> List<Size> {
     if rng.below(4) == 0 { @set_room(at, (7_700 + rng.below(5) * 5_000).pow(2)) }
   }
 
-  var line = List.filled_by(@candidates.size, at => Size(at))
+  var line = @all_candidates()
   line.retain(at => @candidate(at).best is not none)
   if rng.below(3) == 0 { rng.shuffle(edit line) }
   for _ in 0..rng.below(3) {
