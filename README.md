@@ -98,7 +98,18 @@ In the end, each probed pad has the best parts that are left for it. Scarce stoc
 
 An unprobed pad is `not_needed` if its net has all its probes, and otherwise gets the first reason above that applies, as a `NetReason`. Here `too_close` means that no listed parts for this pad, or none for a probed pad, fit the pitch between the two. It names the nearest such pad. `out_of_stock` may also mean that a probed neighbor has no slimmer parts left.
 
-A crowded board of 2,000 nets and 5,000 pads takes about 0.1 seconds with the sample catalog, and about 1 with 5,000 probes. The time grows with the square of the pads, so 100,000 take over a minute. It's slower when a part runs out partway, since the pads that it holds up are tried again after each probe. That board then takes up to about 6 seconds, or 13 if one net wants 100 of its 1,000 pads, and minutes if one wants thousands.
+A crowded board of 2,000 nets and 5,000 pads takes about this long:
+
+| Catalog | With plenty of stock | When parts run out |
+|-|-|-|
+| The sample | 0.1 s | up to 5 s |
+| Up to 5,000 probes, and 100 kinds of receptacle in each series | 1 s | 2 to 6 s |
+| 20,000 probes | 2 to 4 s | 4 to 6 s |
+
+With plenty of stock, 1,000 kinds of receptacle in each series add about a second. When a part runs out, the pads that it holds up are tried again after each probe. These are still slow:
+- **A larger board.** With plenty of stock, the time grows with the square of the pads, so 100,000 take about a minute. When a part runs out it grows faster, and 10,000 can take over half a minute.
+- **A net that wants thousands of probes, when a part runs out.** That can take many minutes. One that wants 100 of its 1,000 pads takes up to about 5 seconds.
+- **Hundreds of kinds of receptacle in each series that all run out.** With 500 kinds and one of each, that board takes over 20 seconds.
 
 ## Spare probes
 To order spares, pass `spare_percent` to `plan_fixture` or `plan_fixture_by_nets`, or to an inventory's `plan` or `plan_by_nets`. Each probe's part number gets that percentage of the number chosen, rounded up, **or what the supplier has left if that's less.** Receptacles get none, and nothing else in the plan changes.
@@ -205,7 +216,7 @@ The rules for the rate and for reading start from what the provider of `Catalog`
 ## What's only tested
 - Which pads are picked by nets, which nets get scarce parts, and that the check of the search never panics. Whole plans are compared with a slow model's.
 - That a net gets at least as many probes as it would with all the nets of lower priority off the board.
-- That a crowded board of 2,000 nets takes under 10 seconds, with the sample catalog and plenty of stock.
+- That a crowded board of 2,000 nets takes under 10 seconds, with the sample catalog and plenty of stock, and with 15 large or scarce catalogs.
 - That the one-line function `ask_once` passes each cursor and answer along unchanged. The proofs about pages, and that a pause starts before the next try, stop on either side of it.
 - That `HttpCatalog` turns a response into the right answer: the JSON, the cursors, each status, Retry-After, the 30 s after a damaged 429, and which requests are `lost`.
 - That a read succeeds when the catalog answers, and which error it gives otherwise. That includes the retries, their doubling waits, `max_wait` and canceling.
