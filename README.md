@@ -112,7 +112,7 @@ With plenty of stock, 1,000 kinds of receptacle in each series add about a secon
 - **Hundreds of kinds of receptacle in each series that all run out.** With 500 kinds and one of each, that board takes over 20 seconds.
 
 ## Spare probes
-To order spares, pass `spare_percent` to `plan_fixture` or `plan_fixture_by_nets`, or to an inventory's `plan` or `plan_by_nets`. Each probe's part number gets that percentage of the number chosen, rounded up, **or what the supplier has left if that's less.** Receptacles get none, and nothing else in the plan changes.
+To order spares, pass `spare_percent` to `plan_fixture` or `plan_fixture_by_nets`, or to an inventory's `plan` or `plan_by_nets`. Each probe's part number gets that percentage of the number chosen, rounded up, **or what the supplier has left if that's less.** No other part makes up the difference. Receptacles get none, and nothing else in the plan changes.
 
 ```stet
 test "the bill includes spares" with probe_catalog {
@@ -128,7 +128,7 @@ The bill's quantities are what to order, so they include the spares. `plan.spare
 The percentage is a `SparePercent`, a whole number from 0 to 100, and is 0 by default. Any other is refused, by the compiler if it can tell, or else by a panic before any query. For one that a user typed, `SparePercent.of(number)` returns none if it's out of range.
 
 ## The catalog
-`HttpCatalog` asks for `GET /probes` and `GET /receptacles`, and for each later page adds `?cursor=` with the last answer's `next`. The last page has no `next`. A receptacle's `diameter` covers its hole. Stet's grants limit a page to 16 MiB, and a path with its cursor to 2,000 bytes.
+`HttpCatalog` asks for `GET /probes` and `GET /receptacles`, and for each later page adds `?cursor=` with the last answer's `next`. The last page has no `next`. A receptacle's `diameter` covers its hole. Stet's grants limit a page to 16 MiB, and a path with its cursor to 2,000 bytes. A part number that's listed twice counts as its later listing.
 
     {"items": [{"number": "P50-dome", "series": "50", "tip": "dome", "tip_diameter": 0.4, "barrel_diameter": 0.78, "stock": 500}], "next": "2"}
     {"items": [{"number": "R50", "series": "50", "diameter": 0.97, "clearance": 0.15, "stock": 500}]}
@@ -139,7 +139,7 @@ For a supplier with another API, write your own provider of the port `Catalog`, 
 - **Give pads that overlap as one pad.** Only receptacles are kept apart, so two 2 mm pads at a pitch of 1.27 mm can get 1.5 mm tips, which would touch.
 - A plan is for one side of one board, and its pads are round. For another shape, give the largest circle that fits inside it. A length has at most four decimal places, and is at most 100 m.
 - The clearance is a ring around each receptacle, so two holes are kept apart by the sum of theirs. If your supplier means the whole wall between two holes, plans have more room than they need.
-- A receptacle has to fit the whole pitch, even if its neighbor is slimmer. When you plan by pads, two that are too close are both refused.
+- A receptacle has to fit the whole pitch, even if its neighbor is slimmer. When you plan by pads, a neighbor that gets no probe counts too, so two pads that are too close are both refused.
 - Planning by nets moves one probe at a time, so a net can be short though some other choice of pads would serve every net.
 - A probe only moves for a pad that's too close to it by the listed parts. If only sold-out parts would fit the pad beside it, the probe stays and the pad gets `out_of_stock`, even if a move would have served it.
 - Scarce stock isn't shared at its best. A pad with plenty of room can take the last slim receptacle, though a wider one is in stock, and a crowded pad then gets `out_of_stock`. Nothing is reserved, so two plans may count on the same stock.
