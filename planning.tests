@@ -85,9 +85,9 @@ test "a dense board of 2,500 pads is served in full" {
 
 // Sizes are drawn in whole millimeters from a few values, so that they often clash or tie.
 type Few = Int where 0 <= it <= 3
-type Spot = Int where 0 <= it <= 12
+type Offset = Int where 0 <= it <= 12
 
-data DrawnPad { x: Spot, y: Spot, diameter: Few, finish: Finish }
+data DrawnPad { x: Offset, y: Offset, diameter: Few, finish: Finish }
 data DrawnProbe { series: Bool, tip: TipStyle, diameter: Few, stock: Few }
 data DrawnReceptacle { series: Bool, diameter: Few, clearance: Bool, stock: Few }
 

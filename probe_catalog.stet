@@ -16,6 +16,7 @@ part parts
 part choosing
 part planning
 part shelf
+part spacing
 part sharing
 part picking
 part nets

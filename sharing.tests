@@ -1,20 +1,20 @@
 import random
 import ./helpers { odd_inventory }
 
-// Gives each candidate a new room, and returns most of them in a new order.
-fn Layout.shake(edit self, edit rng: random.Rng) -> List<Size> {
-  for at in 0..@candidates.size {
+// Gives some candidates a new room, and then puts most of them in a new order.
+fn Dispenser.shake(edit self, edit rng: random.Rng) {
+  for at in 0..@requests.size {
     if rng.below(4) == 0 { @set_room(at, (7_700 + rng.below(5) * 5_000).pow(2)) }
   }
 
-  var line = @all_candidates()
-  line.retain(at => @candidate(at).best is not none)
-  if rng.below(3) == 0 { rng.shuffle(edit line) }
+  var order = List.filled_by(@requests.size, at => Size(at))
+  order.retain(at => @request(at).best is not none)
+  if rng.below(3) == 0 { rng.shuffle(edit order) }
   for _ in 0..rng.below(3) {
-    if not line.is_empty() { line.remove(rng.below(line.size)) }
+    if not order.is_empty() { order.remove(rng.below(order.size)) }
   }
 
-  line
+  @current.candidates = order
 }
 
 test "each pad gets its best parts that are left, whatever the earlier sharing was" (seed: u32) {
@@ -27,18 +27,24 @@ test "each pad gets its best parts that are left, whatever the earlier sharing w
     finish: Finish.all[rng.below(8)],
   })
 
-  var layout = Layout(odd_inventory(edit rng, each(2, 5, 12)), [BoardNet { name: "A", pads }])
-  var earlier = Sharing {}
+  inventory = odd_inventory(edit rng, each(2, 5, 12))
+  var dispenser = Search(inventory, [BoardNet { name: "A", pads }]).dispenser
   for _ in 0..10 {
-    line = layout.shake(edit rng)
-    var handout = Handout { shelf: layout.shelf, earlier, left: layout.shelf.stock }
-    for at in line {
-      candidate = layout.candidate(at)
-      room = if rng.below(8) == 0 { candidate.room / 2 } else { candidate.room }
-      best = layout.shelf.best(candidate.pad, room, handout.left)
-      expect handout.serve(at, candidate, room) == best
+    dispenser.shake(edit rng)
+
+    // During a try, some pads have less room than their best parts were found for.
+    var crowded = copy dispenser
+    for edit request in crowded.requests {
+      if rng.below(8) == 0 { request.room /= 2 }
     }
 
-    earlier = layout.sharing(line, earlier)
+    var handout = crowded.handout(crowded.current, crowded.shelf.stock)
+    for at in crowded.current.candidates {
+      Request { pad, room, .. } = crowded.request(at)
+      best = crowded.shelf.best(pad, room, handout.left)
+      expect handout.serve(at) == best
+    }
+
+    dispenser.current.earlier = dispenser.record(dispenser.current)
   }
 }

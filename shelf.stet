@@ -3,7 +3,7 @@
 part of probe_catalog
 
 // A part's place among the inventory's probes, followed by its receptacles.
-type PartId = Int
+type PartId = Size
 
 // A probe and a receptacle that holds it. `rank` is the probe's place among all that suit the
 // finish, and `room` is the square of the least pitch that they fit.
@@ -128,6 +128,8 @@ fn Shelf.best(self, pad: Pad, room: Int, stock: Stock, skip: Size = 0) -> Pairin
   best
 }
 
+fn Shelf.best_alone(self, pad: Pad) -> Pairing? { @best(pad, all_the_room, @stock) }
+
 // Returns false if the pad has no pairing with this part that's better than `pairing`.
 fn Shelf.may_beat(self, id: PartId, pairing: Pairing, pad: Pad, room: Int) -> Bool {
   bounds = @bounds.get(Int(pad.finish)) else panic("each finish has its bounds")
@@ -160,19 +162,21 @@ fn Series.widest_held(self, room: Int, stock: Stock) -> Mm {
   widest
 }
 
-fn Stock.has(self, id: PartId) -> Bool {
-  count = @counts.get(id) else panic("each part has a place")
-  count > 0
+// The search calls these three for every probed pad in every try, so even a development build has
+// to inline them.
+inline fn Stock.count(self, id: PartId) -> edit Size {
+  @counts.get(id) else panic("each part has a place")
 }
 
-fn Stock.can_supply(self, pairing: Pairing, room: Int) -> Bool {
-  pairing.room <= room and @has(pairing.probe) and @has(pairing.receptacle)
-}
+inline fn Stock.has(self, id: PartId) -> Bool { @count(id) > 0 }
 
-fn Stock.remove(edit self, pairing: Pairing) {
-  for id in [pairing.probe, pairing.receptacle] {
-    edit count = @counts.get(id) else panic("each part has a place")
-    if count == 0 { panic("only parts that are in stock are removed") }
-    count -= 1
-  }
+// Takes one of each part, or else returns false and takes neither.
+inline fn Stock.try_remove(edit self, pairing: Pairing) -> Bool {
+  receptacles = @count(pairing.receptacle)
+  if receptacles == 0 { return false }
+  edit probes = @count(pairing.probe)
+  if probes == 0 { return false }
+  probes -= 1
+  @count(pairing.receptacle) = receptacles - 1
+  true
 }

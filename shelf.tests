@@ -23,7 +23,7 @@ test "the shelf hands out the same parts as choose, until they run out" (seed: u
     expect inventory.probes[pairing.probe] == probe
     expect inventory.receptacles[pairing.receptacle - inventory.probes.size] == receptacle
     expect shelf.best(pad, pitch.units.pow(2), stock, skip: pairing.rank) == pairing
-    stock.remove(pairing)
+    expect stock.try_remove(pairing)
     bill.probes.increment(probe.number)
     bill.receptacles.increment(receptacle.number)
   }
