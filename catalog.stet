@@ -67,9 +67,7 @@ pub CatalogError is Shown {
 // Reads every page of the catalog, or fails. It never returns just a part of it.
 pub fn read_inventory(limits: Limits = Limits {}) -> Inventory fails CatalogError
     uses Catalog, Pace, Clock, tasks {
-  claim never uses Catalog except [ask_for_probes, ask_for_receptacles]
   claim never uses Pace.abandon except [ask_for_probes, ask_for_receptacles]
-
   claim before take_turn(max_wait) { max_wait == limits.max_wait }
 
   // The inventory is made from both lists, each read once under the caller's limits.
@@ -81,46 +79,11 @@ pub fn read_inventory(limits: Limits = Limits {}) -> Inventory fails CatalogErro
   }
 
   // A wait that the catalog asks for starts a pause, even if this reader is canceled or gives up.
-  claim after Catalog.probes returned reply {
-    match reply {
-      :ok(:throttled(some(asked))) | :cut_short(:ok(:throttled(some(asked)))) => has_paused(asked)
-      else => true
-    }
-  }
+  claim after Catalog.probes returned reply { has_paused_for(probes_reply(reply)) }
+  claim after Catalog.receptacles returned reply { has_paused_for(receptacles_reply(reply)) }
 
-  claim after Catalog.receptacles returned reply {
-    match reply {
-      :ok(:throttled(some(asked))) | :cut_short(:ok(:throttled(some(asked)))) => has_paused(asked)
-      else => true
-    }
-  }
-
-  // Each query is for the page that's wanted, and the catalog's answer is passed on unchanged.
-  // An interrupted answer may be incomplete, but a wait that it asks for still counts.
-  probes = read_pages(limits, cursor => {
-    claim if succeeds {
-      last Catalog.probes(cursor) returned reply and match reply {
-        :ok(answer) => result == answer
-        :cut_short(:ok(:throttled(asked))) => result == :throttled(asked)
-        else => result is :lost(_)
-      }
-    }
-
-    ask_for_probes(cursor, limits)
-  })
-
-  receptacles = read_pages(limits, cursor => {
-    claim if succeeds {
-      last Catalog.receptacles(cursor) returned reply and match reply {
-        :ok(answer) => result == answer
-        :cut_short(:ok(:throttled(asked))) => result == :throttled(asked)
-        else => result is :lost(_)
-      }
-    }
-
-    ask_for_receptacles(cursor, limits)
-  })
-
+  probes = read_pages(limits, ask_for_probes)
+  receptacles = read_pages(limits, ask_for_receptacles)
   Inventory(probes, receptacles)
 }
 
@@ -137,7 +100,7 @@ spec fn is_next<Item: Owned + Copy>(cursor: Text?) -> Bool {
 
 fn read_pages<Item: Owned + Copy>(
   limits: Limits,
-  ask: fn(Text?) -> Answer<Item> fails CatalogError,
+  ask: fn(Text?, Limits) -> Answer<Item> fails CatalogError,
 ) -> List<Item> fails CatalogError {
   // It follows the cursors from the first page to the last, and keeps every item on the way.
   claim before read_page<Item>(given, cursor, _) { given == limits and is_next<Item>(cursor) }
@@ -164,6 +127,10 @@ spec fn has_paused(asked: Duration) -> Bool {
   any Pace.pause(wait) returned _ { wait >= asked }
 }
 
+spec fn has_paused_for<Item: Owned + Copy>(reply: Reply<Item>) -> Bool {
+  if counted_answer(reply) is some(:throttled(some(asked))) { has_paused(asked) }
+}
+
 spec fn has_paused_as_asked<Item: Owned + Copy>() -> Bool {
   after ask_once<Item> returned :throttled(some(asked)) { has_paused(asked) }
 }
@@ -172,9 +139,9 @@ spec fn has_paused_as_asked<Item: Owned + Copy>() -> Bool {
 fn read_page<Item: Owned + Copy>(
   limits: Limits,
   cursor: Text?,
-  ask: fn(Text?) -> Answer<Item> fails CatalogError,
+  ask: fn(Text?, Limits) -> Answer<Item> fails CatalogError,
 ) -> Page<Item> fails CatalogError {
-  claim before ask_once<Item>(asked, _) { asked == cursor }
+  claim before ask_once<Item>(asked, _, _) { asked == cursor }
   claim ask_once<Item>.calls.size <= limits.max_attempts
   claim if succeeds {
     last ask_once<Item> returned :page(page) and identical(page, result)
@@ -189,7 +156,7 @@ fn read_page<Item: Owned + Copy>(
     delay = backoff.delay_after(attempt, first_delay, longest_delay)
 
     // If no turn comes within max_wait, the cause is whatever made the last try fail.
-    answer = ask_once(cursor, ask) catch :throttled { fail problem }
+    answer = ask_once(cursor, limits, ask) catch :throttled { fail problem }
     match take answer {
       :page(page) => return page
       :refused(why) => fail :refused(why)
@@ -207,69 +174,11 @@ fn read_page<Item: Owned + Copy>(
   fail problem
 }
 
-// Claims can't name a closure's calls, so they name this function's.
+// Claims can't name the calls of a function that's passed in, so they name this one's.
 fn ask_once<Item: Owned + Copy>(
   cursor: Text?,
-  ask: fn(Text?) -> Answer<Item> fails CatalogError,
+  limits: Limits,
+  ask: fn(Text?, Limits) -> Answer<Item> fails CatalogError,
 ) -> Answer<Item> fails CatalogError {
-  ask(cursor)
-}
-
-fn ask_for_probes(cursor: Text?, limits: Limits) -> Answer<Probe> fails CatalogError {
-  claim before Catalog.probes(_) { holds_a_turn() }
-  claim Catalog.probes.calls.size <= 1
-  claim Catalog.receptacles never called
-  claim ends_only_its_own_turn()
-
-  // A query that may still be on its way is abandoned, and not ended.
-  claim before Pace.end() {
-    last Catalog.probes returned reply
-      and if reply is :ok(answer) {
-        answer is not :lost(_)
-      } else {
-        reply is :cut_short(:ok(:throttled(_)))
-      }
-  }
-
-  turn = take_turn(limits.max_wait)
-  answer: Answer<Probe> = match Catalog.probes(cursor) {
-    :ok(whole) => whole
-    :cut_short(:ok(:throttled(asked))) => :throttled(asked)
-    :timed_out | :canceled | :malformed | :cut_short(_) => no_answer()
-  }
-
-  if answer is not :lost(_) { turn.end() }
-  answer
-}
-
-fn ask_for_receptacles(cursor: Text?, limits: Limits) -> Answer<Receptacle> fails CatalogError {
-  claim before Catalog.receptacles(_) { holds_a_turn() }
-  claim Catalog.receptacles.calls.size <= 1
-  claim Catalog.probes never called
-  claim ends_only_its_own_turn()
-
-  // A query that may still be on its way is abandoned, and not ended.
-  claim before Pace.end() {
-    last Catalog.receptacles returned reply
-      and if reply is :ok(answer) {
-        answer is not :lost(_)
-      } else {
-        reply is :cut_short(:ok(:throttled(_)))
-      }
-  }
-
-  turn = take_turn(limits.max_wait)
-  answer: Answer<Receptacle> = match Catalog.receptacles(cursor) {
-    :ok(whole) => whole
-    :cut_short(:ok(:throttled(asked))) => :throttled(asked)
-    :timed_out | :canceled | :malformed | :cut_short(_) => no_answer()
-  }
-
-  if answer is not :lost(_) { turn.end() }
-  answer
-}
-
-fn no_answer<Item: Owned>() -> Answer<Item> fails CatalogError {
-  if tasks.is_canceled() { fail :canceled }
-  :lost("no complete answer came in time")
+  ask(cursor, limits)
 }

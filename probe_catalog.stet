@@ -25,6 +25,7 @@ part net_rules
 part spares
 part pacing
 part catalog
+part querying
 part http_catalog
 
 must only panic explicitly
