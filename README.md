@@ -94,7 +94,7 @@ Nets go by higher priority, then by the fewest spare pads, and then as given. A 
 1. It takes its open pad that would get the widest barrel, and of equals the first listed.
 2. It takes its first listed pad that's too close to just one probe, if that probe's net would then have another open pad. That probe moves there, picking as in 1.
 
-In the end, each probed pad has the best parts that are left for it. Scarce stock goes to the earlier nets, but a pad that's picked late takes what's left if its turn would leave another probe without parts.
+In the end, each probed pad has the best parts that are left for it. Scarce stock goes to the earlier nets, but a pad that's picked late takes what's left if the nets' order would leave another probe without parts.
 
 An unprobed pad is `not_needed` if its net has all its probes, and otherwise gets the first reason above that applies, as a `NetReason`. Here `too_close` means that no listed parts for this pad, or none for a probed pad, fit the pitch between the two. It names the nearest such pad. `out_of_stock` may also mean that a probed neighbor has no slimmer parts left.
 
@@ -145,7 +145,7 @@ For a supplier with another API, write your own provider of the port `Catalog`, 
 - Scarce stock isn't shared at its best. A pad with plenty of room can take the last slim receptacle, though a wider one is in stock, and a crowded pad then gets `out_of_stock`. Nothing is reserved, so two plans may count on the same stock.
 - Spares come from the stock that the pads leave, so a probe that's running out gets fewer than you asked for, or none. The plan doesn't flag that, but the probe's quantity in the bill is then its whole `stock`.
 - You give the rate, from the supplier's terms. Each `Pace` counts from zero, so two processes, or one that's restarted at once, can together exceed it.
-- A query that got no answer keeps its turn for a minute, which holds up the next one if the rate has no other room. One that reaches the supplier later still can exceed the rate.
+- A query that got no answer keeps its turn for a minute, which holds up the next one if the rate allows no other. One that reaches the supplier later still can exceed the rate.
 - A Retry-After is obeyed however long it is. After one of years, every read fails as `throttled` until you make a new `Pace`.
 - If a response's body breaks off or is too large, the package can't get its headers. After such a 429, all readers wait 30 s, so a longer Retry-After is still missed. After such a 408 or 5xx, they only wait as after any failed query.
 - `HttpCatalog` only speaks the API above.

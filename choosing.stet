@@ -140,15 +140,15 @@ fn choose(inventory: Inventory, pad: Pad, neighbor: Neighbor?, bill: Bill) -> Pa
   probes = suitable.filter(probe => probe.tip_diameter < pad.diameter)
   if not holds_any(inventory.receptacles, probes) { fail :no_receptacle }
 
-  fitting = inventory.receptacles.filter(receptacle => has_room(receptacle, neighbor))
+  fitting = inventory.receptacles.filter(receptacle => receptacle.fits_beside(neighbor))
   if neighbor is some(nearest) and not holds_any(fitting, probes) { fail :too_close(nearest) }
 
   best_in_stock(probes, fitting, tips, bill) else fail :out_of_stock
 }
 
-fn has_room(receptacle: Receptacle, neighbor: Neighbor?) -> Bool {
+fn Receptacle.fits_beside(self, neighbor: Neighbor?) -> Bool {
   nearest = neighbor else return true
-  receptacle.footprint() <= nearest.pitch
+  @footprint() <= nearest.pitch
 }
 
 fn holds_any(receptacles: [Receptacle], probes: [Probe]) -> Bool {
@@ -213,7 +213,7 @@ fn best_in_stock(
   available = probes.filter(
     probe => is_held(probe, widest) and has_left(bill.probes, probe.number, probe.stock)
   )
-  probe = try available.min_by(each => rank(each, tips))
+  probe = try available.min_by(each => probe_sort_key(each, tips))
 
   matching = holders.filter(
     receptacle => receptacle.series == probe.series and probe.barrel_diameter <= receptacle.diameter
@@ -228,7 +228,7 @@ fn has_left(ordered: Map<Text, Int>, number: Str, stock: Size) -> Bool {
 
 // The widest barrel comes first, since it lasts longest, and then the best style and the widest
 // tip.
-fn rank(probe: Probe, tips: [TipStyle]) -> (Mm, Int, Mm, Str) {
+fn probe_sort_key(probe: Probe, tips: [TipStyle]) -> (Mm, Int, Mm, Str) {
   style = tips.find(probe.tip) else panic("only probes with a suitable tip are ranked")
   (-probe.barrel_diameter, style, -probe.tip_diameter, probe.number)
 }

@@ -63,7 +63,7 @@ fn HttpCatalog.get_page<Item: Owned>(
 ) -> Answer<Item> {
   sent = grants.SiteClient { service: @service, timeout: query_timeout }.send(path, web.Request {})
   if sent.status() is some(status) and status != 200 {
-    return answer_to_error(status, wait_after(sent))
+    return answer_to_error(status, wait_asked_or_assumed(sent))
   }
 
   :response(response) = sent else return answer_to_failure(sent)
@@ -87,15 +87,16 @@ fn answer_to_error<Item: Owned>(status: u16, asked: Duration?) -> Answer<Item> {
   }
 }
 
-// A grant passes on only the status of a response that isn't whole, even with `truncate_body`. So
-// such a 429 may have asked for a wait that we can't read.
-fn wait_after(sent: web.SendResult) -> Duration? {
-  if sent is :response(response) { return asked_wait(response) }
+// Returns a whole response's Retry-After, or a fixed wait for a damaged 429. A grant passes on only
+// the status of a response that isn't whole, even with `truncate_body`, so that 429 may have asked
+// for a wait that we can't read.
+fn wait_asked_or_assumed(sent: web.SendResult) -> Duration? {
+  if sent is :response(response) { return read_retry_after(response) }
   if sent.status() == 429 { wait_after_damaged_429 } else { none }
 }
 
 // A Retry-After that's a date is by the catalog's clock, which needn't agree with ours.
-fn asked_wait(response: web.Response) -> Duration? {
+fn read_retry_after(response: web.Response) -> Duration? {
   now = Clock.now()
   sent_at = time.parse_http(response.header("date") else "", now) else now
   response.retry_after(sent_at, limit: forever)

@@ -7,7 +7,7 @@ fn Inventory.why_unprobed(
   self,
   pad: Pad,
   chosen: [NetChoice],
-  least_rooms: [Int],
+  least_rooms: [Room],
   bill: Bill,
 ) -> NetReason {
   require least_rooms.size == chosen.size
@@ -38,7 +38,7 @@ fn Inventory.why_unprobed(
 }
 
 // Finds the nearest chosen pad that's closer than its entry in `rooms`, and of equals the first.
-fn nearest_within(pad: Pad, chosen: [NetChoice], rooms: [Int]) -> Size? {
+fn nearest_within(pad: Pad, chosen: [NetChoice], rooms: [Room]) -> Size? {
   require rooms.size == chosen.size
 
   claim if result is some(at) {
@@ -99,7 +99,7 @@ fn Inventory.probes_for(self, pad: Pad) -> List<Probe> {
 }
 
 // The least room that any listed parts for the pad need, whatever their stock.
-fn Inventory.least_room(self, pad: Pad) -> Int? {
+fn Inventory.least_room(self, pad: Pad) -> Room? {
   claim if result is some(room) { is_least_room(room, self, pad) }
   claim (result is not none) == lists_parts(self, pad, none)
 

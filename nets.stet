@@ -148,7 +148,7 @@ fn Inventory.plan_probing(self, nets: [BoardNet], picked: [PadId]) -> NetPlan {
   NetPlan { chosen, unserved, bill, short }
 }
 
-// Each picked pad in turn takes its best parts. They're returned in the order given.
+// The picked pads take their best parts, one after another. They're returned in the order given.
 fn Inventory.give_parts(self, nets: [BoardNet], picked: [PadId]) -> (List<NetChoice>, Bill) {
   claim has_right_parts(result.0, result.1, self, nets)
   claim every id: PadId { result.0.count(choice => choice.id == id) <= 1 }

@@ -37,7 +37,7 @@ pub port type Pacer {
   claim every method { @limit == old @limit and @paused_until >= old @paused_until }
   // A new ticket is behind all that are in the line.
   claim every ticket in @line { ticket < @next_ticket }
-  // The real fields agree with the history, and leave room in `ended` for each query in flight.
+  // The real fields agree with the history, and `ended` can still count each query in flight.
   claim @in_flight == @begins.size - @ends.size
   claim @ended.is_well_formed(@limit) and @ended.last_seen_micros() <= micros_of(@latest)
   claim @ended.used_at(@limit, micros_of(@latest)) + @in_flight <= @limit.n
@@ -101,7 +101,7 @@ internal fn Pacer.leave(edit self, ticket: Int) {
   @line.retain(other => other != ticket)
 }
 
-// Counts a new query, or else returns the least time until there can be room for one. Room is kept
+// Counts a new query, or else returns the least time until one can be counted. A turn is kept
 // for each reader that's ahead in the line.
 internal fn Pacer.begin(edit self, ticket: Int) -> rate_limit.Decision uses Clock {
   // The history has each turn that's given, at the time that the clock showed.
@@ -134,7 +134,7 @@ internal fn Pacer.begin(edit self, ticket: Int) -> rate_limit.Decision uses Cloc
   @abandoned.retain(end => now - end < @limit.per)
   ahead = @line.count(other => other < ticket)
   if @ended.remaining(@limit, now) <= @in_flight + @abandoned.size + ahead {
-    return :wait(@time_until_room(now))
+    return :wait(@time_until_one_expires(now))
   }
 
   prove every start: MonotonicTime {
@@ -150,7 +150,7 @@ internal fn Pacer.begin(edit self, ticket: Int) -> rate_limit.Decision uses Cloc
 }
 
 // The least time until one of the queries that are counted now no longer is.
-fn Pacer.time_until_room(self, now: MonotonicTime) -> Duration {
+fn Pacer.time_until_one_expires(self, now: MonotonicTime) -> Duration {
   is_idle = @ended.is_idle(@limit, now)
   wait = if is_idle { @limit.per } else { @ended.time_until_refill(@limit, now) }
   if @abandoned.min() is some(end) { min(wait, end + @limit.per - now) } else { wait }
@@ -169,7 +169,7 @@ internal fn Pacer.end(edit self) uses Clock {
 
   // A panic here would end the user's whole process, so this shows that it can't happen.
   prove decision is :allowed
-  if decision is :wait(_) { panic("`begin` kept room for it") }
+  if decision is :wait(_) { panic("`begin` left enough of the rate for it") }
 
   proof rate_limit.take_keeps_well_formed(before, @ended, @limit, now, 1)
   proof rate_limit.take_counts_once(before, @ended, @limit, now, 1, micros_of(now))

@@ -26,6 +26,13 @@ pub data Pad { name: Text, x: Coordinate, y: Coordinate, diameter: Diameter, fin
 // distance between their centers, rounded down.
 pub data Neighbor { index: Size, pitch: Mm }
 
+// The square of a pitch, in units of Mm. A pad has this much to its nearest probed neighbor, and a
+// receptacle needs so much. It compares with a `squared_distance`, so no root has to be taken.
+type Room = Int
+
+// The room of a pad that has no probed neighbor.
+const all_the_room = Int.max_value()
+
 // The square of the distance between two pads' centers, in units of Mm.
 spec fn squared_pitch(a: Pad, b: Pad) -> Int {
   square(a.x.units - b.x.units) + square(a.y.units - b.y.units)

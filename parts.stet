@@ -71,6 +71,14 @@ pub fn Receptacle.footprint(self) -> Mm uses nothing {
   @diameter + @clearance * 2
 }
 
+// The least room that a receptacle fits, which is the square of its footprint.
+fn Receptacle.room(self) -> Room {
+  claim result == square(span(self))
+
+  pitch = @footprint().units
+  pitch * pitch
+}
+
 // All that a catalog listed at one time.
 pub type Inventory { pub readonly probes: List<Probe>, pub readonly receptacles: List<Receptacle> }
   // A part number means one part, so its stock can't be counted twice.

@@ -31,13 +31,13 @@ fn pick_pads(inventory: Inventory, nets: [BoardNet]) -> List<PadId> {
 fn Search.new(inventory: Inventory, nets: [BoardNet]) -> Search {
   var dispenser = Dispenser { shelf: Shelf(inventory) }
   var candidates = List<Candidate>(), demands = List<Demand>(), pads = List<Pad>()
-  for (at, net) in in_order(nets, dispenser.shelf) {
+  for (at, net) in nets_in_order(nets, dispenser.shelf) {
     var own = List<Size>()
     for index, pad in net.pads {
       best = dispenser.shelf.best_alone(pad) else continue
       own.push(candidates.size)
       candidates.push(Candidate { id: PadId { net: at, index }, demand: demands.size })
-      dispenser.requests.push(Request { pad, best })
+      dispenser.recipients.push(Recipient { pad, best })
       pads.push(pad)
     }
 
@@ -48,7 +48,7 @@ fn Search.new(inventory: Inventory, nets: [BoardNet]) -> Search {
 }
 
 // Higher priority goes first, then the fewest spare pads, and then the order given.
-fn in_order(nets: [BoardNet], shelf: Shelf) -> List<(Size, BoardNet)> {
+fn nets_in_order(nets: [BoardNet], shelf: Shelf) -> List<(Size, BoardNet)> {
   with_places(nets)
     .map(((at, net)) => (at, net, net.pads.count(pad => shelf.best_alone(pad) is not none)))
     .sorted_by(((_, net, usable)) => (-i128(net.priority), usable - net.wanted))
@@ -80,7 +80,7 @@ fn Search.take_widest(edit self, candidates: [Size]) -> Bool {
   var widest: Opening? = none
   for at in candidates {
     // Sharing the stock out is slow, so it's skipped if even the pad's best parts wouldn't win.
-    best = @dispenser.request(at).best else continue
+    best = @dispenser.recipient(at).best else continue
     if widest is some(so_far) and best.barrel <= so_far.barrel { continue }
 
     opening = @dispenser.try_adding(at, @spacing.crowded_by(at)) else continue

@@ -172,7 +172,7 @@ test "a probe doesn't move for a pad that only sold-out parts would fit beside i
   expect probed(plan) == ["A0 P100-dome"] and unprobed(plan) == ["A1 not_needed", "B0 out_of_stock"]
 }
 
-test "a late probe takes leftover parts, if its turn at the stock would leave another pad without" {
+test "a late probe takes leftover parts, if the nets' order would leave another pad without" {
   // There's one crown, which both C's tin and D's solder would take. C is between A and B, so it
   // only gets room once D has moved A away.
   sample = sample_inventory()

@@ -181,7 +181,7 @@ fn Inventory.option_count(self, pad: Pad, neighbor: Neighbor?) -> Int {
 
   tips = suitable_tips(pad.finish)
   holders =
-    @receptacles.filter(receptacle => receptacle.stock > 0 and has_room(receptacle, neighbor))
+    @receptacles.filter(receptacle => receptacle.stock > 0 and receptacle.fits_beside(neighbor))
   widest = widest_by_series(holders)
   @probes.count(
     probe => probe.stock > 0

@@ -12,7 +12,7 @@ const tries_between_records = 16
 type Dispenser {
   shelf: Shelf,
   // One for each candidate, by its number.
-  requests: List<Request> = [],
+  recipients: List<Recipient> = [],
   // The probed candidates in the nets' order, and the same in an order in which they all get parts.
   preferred: ServingOrder = ServingOrder {},
   current: ServingOrder = ServingOrder {},
@@ -21,7 +21,7 @@ type Dispenser {
 }
 
 // A candidate's pad and room, and the best pairing for those, before any stock is taken.
-type Request { pad: Pad, room: Int = all_the_room, best: Pairing? }
+type Recipient { pad: Pad, room: Room = all_the_room, best: Pairing? }
 
 // An order in which candidates take their parts, and how the stock went out in it not long ago.
 type ServingOrder { candidates: List<Size> = [], earlier: Sharing = Sharing {} }
@@ -30,18 +30,18 @@ type ServingOrder { candidates: List<Size> = [], earlier: Sharing = Sharing {} }
 type Sharing { shares: List<Share?> = [], gone: List<PartId> = [] }
 
 // The best pairing for a pad with this room, once the sharing's first `gone` parts had run out.
-data Share { pairing: Pairing, room: Int, gone: Size }
+data Share { pairing: Pairing, room: Room, gone: Size }
 
 // An open candidate, the barrel that it would get, and the order that would give it that.
 type Opening { candidate: Size, barrel: Mm, order: List<Size> }
 
-fn Dispenser.request(self, at: Size) -> edit Request {
-  @requests.get(at) else panic("each candidate has a request")
+fn Dispenser.recipient(self, at: Size) -> edit Recipient {
+  @recipients.get(at) else panic("each candidate is a recipient")
 }
 
-fn Dispenser.set_room(edit self, at: Size, room: Int) {
-  @request(at).room = room
-  @request(at).best = @shelf.best(@request(at).pad, room, @shelf.stock)
+fn Dispenser.set_room(edit self, at: Size, room: Room) {
+  @recipient(at).room = room
+  @recipient(at).best = @shelf.best(@recipient(at).pad, room, @shelf.stock)
 }
 
 // `order` includes the added candidate.
@@ -66,7 +66,7 @@ fn Dispenser.try_adding(edit self, added: Size, take crowded: List<Crowding>) ->
 }
 
 fn Dispenser.swap_rooms(edit self, edit crowded: List<Crowding>) {
-  for edit each in crowded { swap(edit each.room, edit @request(each.candidate).room) }
+  for edit each in crowded { swap(edit each.room, edit @recipient(each.candidate).room) }
 }
 
 // Stock goes out in the nets' order. If that would leave a pad without parts, the new one goes last
@@ -104,11 +104,11 @@ fn Dispenser.record_if_due(edit self) {
 
 // What the candidates get in this order, up to the first that gets no parts.
 fn Dispenser.record(self, order: ServingOrder) -> Sharing {
-  var sharing = Sharing { shares: List<Share?>.filled(@requests.size, none) }
+  var sharing = Sharing { shares: List<Share?>.filled(@recipients.size, none) }
   var handout = @handout(order, @shelf.stock)
   _ = handout.serve_each(order.candidates, (at, pairing, left) => {
     edit share = sharing.shares.get(at) else panic("each candidate has a place")
-    share = Share { pairing, room: @request(at).room, gone: sharing.gone.size }
+    share = Share { pairing, room: @recipient(at).room, gone: sharing.gone.size }
     for id in [pairing.probe, pairing.receptacle] {
       if not left.has(id) { sharing.gone.push(id) }
     }
@@ -152,22 +152,22 @@ inline fn Handout.serve_each(
 
 // Gives a candidate its best parts that are left and fit its room.
 inline fn Handout.serve(edit self, at: Size) -> Pairing? {
-  request = @dispenser.request(at)
-  room = request.room
-  best = try request.best
+  recipient = @dispenser.recipient(at)
+  room = recipient.room
+  best = try recipient.best
   if best.room <= room and @left.try_remove(best) { return best }
-  if @same_as_earlier(at, request.pad, room) is some(same) and @left.try_remove(same) {
+  if @same_as_earlier(at, recipient.pad, room) is some(same) and @left.try_remove(same) {
     return same
   }
 
-  pairing = try @dispenser.shelf.best(request.pad, room, @left, skip: best.rank)
+  pairing = try @dispenser.shelf.best(recipient.pad, room, @left, skip: best.rank)
   if not @left.try_remove(pairing) { panic("the shelf only finds parts that are left") }
   pairing
 }
 
 // Returns the candidate's earlier pairing, if that still fits and nothing that's left is better. A
 // better one would need more room than it had, or a part that had run out then and is back now.
-inline fn Handout.same_as_earlier(edit self, at: Size, pad: Pad, room: Int) -> Pairing? {
+inline fn Handout.same_as_earlier(edit self, at: Size, pad: Pad, room: Room) -> Pairing? {
   share = try try @earlier.shares.get(at)
   if not (share.pairing.room <= room <= share.room) { return none }
 

@@ -6,11 +6,8 @@ part of probe_catalog
 type PartId = Size
 
 // A probe and a receptacle that holds it. `rank` is the probe's place among all that suit the
-// finish, and `room` is the square of the least pitch that they fit.
-data Pairing { probe: PartId, receptacle: PartId, rank: Size, barrel: Mm, room: Int }
-
-// The room of a pad that has no probed neighbor.
-const all_the_room = Int.max_value()
+// finish, and `room` is the least that they fit.
+data Pairing { probe: PartId, receptacle: PartId, rank: Size, barrel: Mm, room: Room }
 
 // For each finish, `series` is in the order of their best probes, and `bounds` has each usable
 // part's bound.
@@ -21,10 +18,10 @@ type Shelf { series: List<List<Series>>, bounds: List<List<Bound?>>, stock: Stoc
 type Series { probes: List<ShelvedProbe>, receptacles: List<ShelvedReceptacle>, bound: Bound }
 
 data ShelvedProbe { id: PartId, rank: Size, tip: Mm, barrel: Mm }
-data ShelvedReceptacle { id: PartId, diameter: Mm, room: Int }
+data ShelvedReceptacle { id: PartId, diameter: Mm, room: Room }
 
 // No pairing of a series, or with a part, has a lower rank, a narrower tip or less room than this.
-data Bound { rank: Size, tip: Mm, room: Int }
+data Bound { rank: Size, tip: Mm, room: Room }
 
 // How many of each part there are.
 type Stock { counts: List<Size> }
@@ -63,20 +60,20 @@ fn ranked_series(
 ) -> List<Series> {
   probes = with_places(inventory.probes)
     .filter(((_, probe)) => probe.stock > 0 and tips.has(probe.tip))
-    .sorted_by(((_, probe)) => rank(probe, tips))
+    .sorted_by(((_, probe)) => probe_sort_key(probe, tips))
 
   var by_name = Map<Text, Series>()
-  for place, (id, probe) in probes {
+  for rank, (id, probe) in probes {
     holders = receptacles.get(probe.series) else continue
     slimmest = holders.first() else panic("a series is only added with a receptacle")
     tip = probe.tip_diameter
     edit series = by_name.get_or_insert_by(probe.series, () => Series {
       probes: [],
       receptacles: holders,
-      bound: Bound { rank: place, tip, room: slimmest.room },
+      bound: Bound { rank, tip, room: slimmest.room },
     })
 
-    series.probes.push(ShelvedProbe { id, rank: place, tip, barrel: probe.barrel_diameter })
+    series.probes.push(ShelvedProbe { id, rank, tip, barrel: probe.barrel_diameter })
     series.bound.tip = min(series.bound.tip, tip)
   }
 
@@ -104,17 +101,9 @@ fn with_places<T: Owned + Copy>(items: [T]) -> List<(Size, T)> {
   List.filled_by(items.size, at => (at, items[at]))
 }
 
-// The square of the least pitch that a receptacle fits, which compares with a `squared_distance`.
-fn Receptacle.room(self) -> Int {
-  claim result == square(span(self))
-
-  pitch = @footprint().units
-  pitch * pitch
-}
-
 // Returns the pad's best pairing that fits `room` and is in `stock`. A caller that knows that the
 // first few ranks won't do can skip them.
-fn Shelf.best(self, pad: Pad, room: Int, stock: Stock, skip: Size = 0) -> Pairing? {
+fn Shelf.best(self, pad: Pad, room: Room, stock: Stock, skip: Size = 0) -> Pairing? {
   ranked = @series.get(Int(pad.finish)) else panic("each finish has its series")
   var best: Pairing? = none
   for series in ranked {
@@ -131,27 +120,27 @@ fn Shelf.best(self, pad: Pad, room: Int, stock: Stock, skip: Size = 0) -> Pairin
 fn Shelf.best_alone(self, pad: Pad) -> Pairing? { @best(pad, all_the_room, @stock) }
 
 // Returns false if the pad has no pairing with this part that's better than `pairing`.
-fn Shelf.may_beat(self, id: PartId, pairing: Pairing, pad: Pad, room: Int) -> Bool {
+fn Shelf.may_beat(self, id: PartId, pairing: Pairing, pad: Pad, room: Room) -> Bool {
   bounds = @bounds.get(Int(pad.finish)) else panic("each finish has its bounds")
   bound = bounds.get(id) else panic("each part has a place")
   bound is some(least) and least.rank <= pairing.rank and least.fits(pad, room)
 }
 
-fn Bound.fits(self, pad: Pad, room: Int) -> Bool { @tip < pad.diameter and @room <= room }
+fn Bound.fits(self, pad: Pad, room: Room) -> Bool { @tip < pad.diameter and @room <= room }
 
-fn Series.best(self, pad: Pad, room: Int, stock: Stock, skip: Size) -> Pairing? {
+fn Series.best(self, pad: Pad, room: Room, stock: Stock, skip: Size) -> Pairing? {
   widest = @widest_held(room, stock)
   held = @probes[@probes.partition_point(each => each.rank < skip or each.barrel > widest)..]
-  ShelvedProbe { id, rank: place, barrel, .. } =
+  ShelvedProbe { id, rank, barrel, .. } =
     try held.first_where(each => each.tip < pad.diameter and stock.has(each.id))
   receptacle = @receptacles.first_where(each => barrel <= each.diameter and stock.has(each.id))
     else panic("a receptacle that holds the barrel is in stock")
-  Pairing { probe: id, receptacle: receptacle.id, rank: place, barrel, room: receptacle.room }
+  Pairing { probe: id, receptacle: receptacle.id, rank, barrel, room: receptacle.room }
 }
 
 // A probe has a receptacle that fits `room` and is in `stock` just if its barrel is no wider than
 // this.
-fn Series.widest_held(self, room: Int, stock: Stock) -> Mm {
+fn Series.widest_held(self, room: Room, stock: Stock) -> Mm {
   first = @probes.first() else panic("a series is only added with a probe")
   var widest: Mm = 0
   for receptacle in @receptacles {

@@ -5,18 +5,18 @@ part of probe_catalog
 // Where one candidate stands among the probes.
 type Spot {
   pad: Pad,
-  least_room: Int,
+  // The least that any listed parts for the pad need.
+  least_room: Room,
   is_probed: Bool = false,
-  // The square of the distance to the nearest other probed pad. It's only exact within the
-  // spacing's `reach`, since any parts fit beyond that.
-  room: Int = all_the_room,
+  // This is only exact within the spacing's `reach`, since any parts fit beyond that.
+  room: Room = all_the_room,
   // The probed candidates that it's too close to, and if it's probed, those that it blocks.
   blockers: List<Size> = [],
   blocked: List<Size> = [],
 }
 
 // The room that a probed candidate would be left with.
-data Crowding { candidate: Size, room: Int }
+data Crowding { candidate: Size, room: Room }
 
 type Spacing {
   // One for each candidate, by its number.
@@ -32,7 +32,7 @@ fn Spacing.new(inventory: Inventory, take pads: List<Pad>) -> Spacing {
   left_to_right = List.filled_by(pads.size, at => Size(at)).sorted_by(at => pads[at].x)
   reach = inventory.receptacles.map(receptacle => receptacle.footprint()).max() else 0
 
-  var spots = List<Spot>(), least_rooms = Map<(Finish, Mm), Int>()
+  var spots = List<Spot>(), least_rooms = Map<(Finish, Mm), Room>()
   for pad in take pads {
     least_room = least_rooms.get_or_insert_by((pad.finish, pad.diameter), () => {
       inventory.least_room(pad) else panic("a candidate has listed parts")
@@ -49,7 +49,7 @@ fn Spacing.spot(self, at: Size) -> edit Spot {
 }
 
 // Puts a probe on a candidate, and reports each candidate whose room changes, with its new room.
-fn Spacing.place(edit self, added: Size, on_change: fn(Size, Int)) {
+fn Spacing.place(edit self, added: Size, on_change: fn(Size, Room)) {
   @spot(added).is_probed = true
   @probed.push(added)
 
@@ -69,7 +69,7 @@ fn Spacing.place(edit self, added: Size, on_change: fn(Size, Int)) {
 }
 
 // Takes the probe off a candidate, and reports rooms as `place` does.
-fn Spacing.lift(edit self, lifted: Size, on_change: fn(Size, Int)) {
+fn Spacing.lift(edit self, lifted: Size, on_change: fn(Size, Room)) {
   @spot(lifted).is_probed = false
   @probed.retain(at => at != lifted)
   for at in replace(edit @spot(lifted).blocked, []) {
@@ -100,7 +100,7 @@ fn Spacing.are_too_close(self, a: Size, b: Size) -> Bool {
   @distance(a, b) < max(@spot(a).least_room, @spot(b).least_room)
 }
 
-fn Spacing.measure_room(self, at: Size) -> Int {
+fn Spacing.measure_room(self, at: Size) -> Room {
   var room = all_the_room
   for other in @probes_around(at) {
     if other != at and @spot(other).is_probed { room = min(room, @distance(at, other)) }

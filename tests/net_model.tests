@@ -56,7 +56,7 @@ fn Model.is_too_close(self, a: PadId, b: PadId) -> Bool {
   @listed(@pad(a), [@pad(b)]).is_empty() or @listed(@pad(b), [@pad(a)]).is_empty()
 }
 
-// Each of these pads in turn takes the best parts that are left.
+// These pads take the best parts that are left, one after another.
 fn Model.serve(self, ids: [PadId]) -> List<NetChoice>? {
   var served = List<NetChoice>()
   for id in ids {
