@@ -20,105 +20,6 @@ pub type Reason =
 // How many of each part to order, by part number. A probe's quantity includes its spares.
 pub data Bill { probes: Map<Text, Int> = Map(), receptacles: Map<Text, Int> = Map() }
 
-spec fn suits(probe: Probe, pad: Pad) -> Bool { promised_tips(pad.finish).has(probe.tip) }
-
-spec fn fits_pad(probe: Probe, pad: Pad) -> Bool {
-  suits(probe, pad) and probe.tip_diameter < pad.diameter
-}
-
-spec fn fits_pitch(receptacle: Receptacle, neighbor: Neighbor?) -> Bool {
-  match neighbor {
-    some(nearest) =>
-      receptacle.diameter.units + 2 * receptacle.clearance.units <= nearest.pitch.units
-    none => true
-  }
-}
-
-spec fn holds(receptacle: Receptacle, probe: Probe) -> Bool {
-  receptacle.series == probe.series and probe.barrel_diameter <= receptacle.diameter
-}
-
-spec fn would_do(probe: Probe, receptacle: Receptacle, pad: Pad, neighbor: Neighbor?) -> Bool {
-  fits_pad(probe, pad) and holds(receptacle, probe) and fits_pitch(receptacle, neighbor)
-}
-
-spec fn are_left(probe: Probe, receptacle: Receptacle, bill: Bill) -> Bool {
-  (bill.probes.get(probe.number) else 0) < probe.stock
-    and (bill.receptacles.get(receptacle.number) else 0) < receptacle.stock
-}
-
-// Whether any listed parts would do for the pad, whatever their stock.
-spec fn lists_parts(inventory: Inventory, pad: Pad, neighbor: Neighbor?) -> Bool {
-  any probe in inventory.probes {
-    any receptacle in inventory.receptacles { would_do(probe, receptacle, pad, neighbor) }
-  }
-}
-
-spec fn has_none_left(inventory: Inventory, pad: Pad, neighbor: Neighbor?, bill: Bill) -> Bool {
-  every probe in inventory.probes {
-    every receptacle in inventory.receptacles {
-      not (would_do(probe, receptacle, pad, neighbor) and are_left(probe, receptacle, bill))
-    }
-  }
-}
-
-// Whether the reason is true, and no earlier one is. That none are left is claimed separately.
-spec fn applies(reason: Reason, inventory: Inventory, pad: Pad, neighbor: Neighbor?) -> Bool {
-  probes = inventory.probes
-  match reason {
-    :no_suitable_tip => every probe in probes { not suits(probe, pad) }
-    :pad_too_small(narrowest) => narrowest >= pad.diameter
-      and any probe in probes { suits(probe, pad) and probe.tip_diameter == narrowest }
-      and every probe in probes { not suits(probe, pad) or probe.tip_diameter >= narrowest }
-    :no_receptacle =>
-      probes.any(probe => fits_pad(probe, pad)) and not lists_parts(inventory, pad, none)
-    :too_close(nearest) => neighbor == nearest
-      and lists_parts(inventory, pad, none)
-      and not lists_parts(inventory, pad, neighbor)
-    :out_of_stock => lists_parts(inventory, pad, neighbor)
-  }
-}
-
-// Whether `a` comes before `b`, by the widest barrel, the best style in `tips`, the widest tip and
-// then the first part number.
-spec fn is_better_probe(a: Probe, b: Probe, tips: [TipStyle]) -> Bool {
-  if a.barrel_diameter != b.barrel_diameter { return a.barrel_diameter > b.barrel_diameter }
-  if a.tip != b.tip {
-    return (tips.find(a.tip) else tips.size) < (tips.find(b.tip) else tips.size)
-  }
-
-  if a.tip_diameter != b.tip_diameter { return a.tip_diameter > b.tip_diameter }
-  a.number < b.number
-}
-
-// Whether `a` is slimmer than `b` with its clearance, or as slim and has an earlier part number.
-spec fn is_better_receptacle(a: Receptacle, b: Receptacle) -> Bool {
-  extra = a.diameter.units - b.diameter.units + 2 * (a.clearance.units - b.clearance.units)
-  extra < 0 or (extra == 0 and a.number < b.number)
-}
-
-// Whether the chosen parts would lose to this probe and receptacle.
-spec fn loses_to(chosen: Parts, probe: Probe, receptacle: Receptacle, tips: [TipStyle]) -> Bool {
-  is_better_probe(probe, chosen.probe, tips)
-    or (holds(receptacle, chosen.probe) and is_better_receptacle(receptacle, chosen.receptacle))
-}
-
-spec fn has_none_better_left(
-  inventory: Inventory,
-  chosen: Parts,
-  pad: Pad,
-  neighbor: Neighbor?,
-  bill: Bill,
-) -> Bool {
-  every probe in inventory.probes {
-    every receptacle in inventory.receptacles {
-      if would_do(probe, receptacle, pad, neighbor) and are_left(probe, receptacle, bill) {
-        not loses_to(chosen, probe, receptacle, promised_tips(pad.finish))
-      }
-    }
-  }
-}
-
 // Returns the best parts for a pad, of those that `bill` hasn't used up.
 fn choose(inventory: Inventory, pad: Pad, neighbor: Neighbor?, bill: Bill) -> Parts fails Reason {
   claim if succeeds {

@@ -35,11 +35,6 @@ spec fn is_in_order(ids: [PadId]) -> Bool {
   }
 }
 
-// A receptacle's width with its clearance, in units of Mm.
-spec fn span(receptacle: Receptacle) -> Int {
-  receptacle.diameter.units + 2 * receptacle.clearance.units
-}
-
 spec fn fits_between(receptacle: Receptacle, a: Pad, b: Pad) -> Bool {
   square(span(receptacle)) <= squared_pitch(a, b)
 }

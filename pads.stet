@@ -33,32 +33,12 @@ type Room = Int
 // The room of a pad that has no probed neighbor.
 const all_the_room = Int.max_value()
 
-// The square of the distance between two pads' centers, in units of Mm.
-spec fn squared_pitch(a: Pad, b: Pad) -> Int {
-  square(a.x.units - b.x.units) + square(a.y.units - b.y.units)
-}
-
-spec fn square(n: Int) -> Int { n * n }
-
 fn squared_distance(a: Pad, b: Pad) -> Int {
   claim result == squared_pitch(a, b) and result >= 0
 
   across = a.x.units - b.x.units
   along = a.y.units - b.y.units
   across * across + along * along
-}
-
-// Whether `neighbor` is a nearest pad to the one at `index`, at the pitch that it gives.
-spec fn is_nearest(pads: [Pad], index: Int, neighbor: Neighbor) -> Bool {
-  if not (0 <= index < pads.size and neighbor.index < pads.size) { return false }
-
-  least = squared_pitch(pads[index], pads[neighbor.index])
-  neighbor.index != index
-    and neighbor.pitch >= 0
-    and square(neighbor.pitch.units) <= least < square(neighbor.pitch.units + 1)
-    and every other in 0..pads.size {
-      other == index or least <= squared_pitch(pads[index], pads[other])
-    }
 }
 
 // Returns none for a pad that's alone on its board. Of equally near pads, it returns the first.

@@ -38,18 +38,6 @@ pub table suitable_tips(finish: Finish) -> List<TipStyle> {
   :enig or :hard_gold                 => [:dome, :flat]
 }
 
-// README.md's table, which the claims read in place of the code's. Keep the two apart, so that one
-// slip can't change both.
-spec fn promised_tips(finish: Finish) -> [TipStyle] {
-  match finish {
-    :hasl => [:crown, :serrated, :chisel]
-    :lead_free_hasl => [:chisel, :blade, :crown]
-    :osp | :bare_copper => [:blade, :spear, :chisel]
-    :immersion_tin | :immersion_silver => [:crown, :serrated, :dome]
-    :enig | :hard_gold => [:dome, :flat]
-  }
-}
-
 claim every finish: Finish { suitable_tips(finish) == promised_tips(finish) }
 
 // A gold pad is never pierced, thin plating never gets a point or an edge, and a coated, bare or

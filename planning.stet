@@ -9,70 +9,6 @@ pub data Unserved { index: Size, pad: Pad, reason: Reason }
 // Both lists are in the order of the pads.
 pub data Plan { chosen: List<Choice> = [], unserved: List<Unserved> = [], bill: Bill = Bill {} }
 
-// Whether the circles around two receptacles' clearances share any area. Both sides are doubled, so
-// that no diameter has to be halved.
-spec fn overlap(a: Choice, b: Choice) -> Bool {
-  diameters = a.receptacle.diameter.units + b.receptacle.diameter.units
-  clearances = a.receptacle.clearance.units + b.receptacle.clearance.units
-  4 * squared_pitch(a.pad, b.pad) < square(diameters + 2 * clearances)
-}
-
-// Whether the barrel is no wider than its receptacle, nor than the pitch to the nearest pad.
-spec fn barrel_fits(choice: Choice, pads: [Pad]) -> Bool {
-  barrel = choice.probe.barrel_diameter
-  choice.index < pads.size
-    and barrel <= choice.receptacle.diameter
-    and if nearest_neighbor(pads, choice.index) is some(nearest) { barrel <= nearest.pitch }
-}
-
-spec fn is_sound(choice: Choice, inventory: Inventory, pads: [Pad]) -> Bool {
-  choice.index < pads.size
-    and choice.pad == pads[choice.index]
-    and inventory.probes.has(choice.probe)
-    and inventory.receptacles.has(choice.receptacle)
-    and would_do(choice.probe, choice.receptacle, choice.pad, nearest_neighbor(pads, choice.index))
-}
-
-spec fn is_best(choice: Choice, inventory: Inventory, pads: [Pad], bill: Bill) -> Bool {
-  parts = Parts { probe: choice.probe, receptacle: choice.receptacle }
-  choice.index < pads.size
-    and has_none_better_left(
-      inventory,
-      parts,
-      choice.pad,
-      nearest_neighbor(pads, choice.index),
-      bill,
-    )
-}
-
-spec fn is_justified(refusal: Unserved, inventory: Inventory, pads: [Pad], bill: Bill) -> Bool {
-  refusal.index < pads.size
-    and refusal.pad == pads[refusal.index]
-    and applies(refusal.reason, inventory, refusal.pad, nearest_neighbor(pads, refusal.index))
-    and has_none_left(inventory, refusal.pad, nearest_neighbor(pads, refusal.index), bill)
-}
-
-spec fn answers_for(plan: Plan, index: Int) -> Int {
-  plan.chosen.count(choice => choice.index == index)
-    + plan.unserved.count(refusal => refusal.index == index)
-}
-
-spec fn bill_is_exact(plan: Plan) -> Bool {
-  every number: Text {
-    (plan.bill.probes.get(number) else 0)
-        == plan.chosen.count(choice => choice.probe.number == number)
-      and (plan.bill.receptacles.get(number) else 0)
-        == plan.chosen.count(choice => choice.receptacle.number == number)
-  }
-}
-
-spec fn is_in_stock(bill: Bill, inventory: Inventory) -> Bool {
-  every probe in inventory.probes { (bill.probes.get(probe.number) else 0) <= probe.stock }
-    and every receptacle in inventory.receptacles {
-      (bill.receptacles.get(receptacle.number) else 0) <= receptacle.stock
-    }
-}
-
 // Chooses parts for the pads on one side of a board. It makes no queries, and reserves nothing.
 pub fn Inventory.plan(self, pads: [Pad], spare_percent: SparePercent = 0) -> Plan uses nothing {
   // Spares change nothing but the bill. What's left for a pad is judged before they're taken out.
@@ -150,13 +86,6 @@ fn Inventory.serve(self, edit plan: Plan, pads: [Pad], index: Size, neighbor: Ne
   plan.chosen.push(Choice { index, pad, probe, receptacle })
 }
 
-// How many probes would do for the pad, and are in stock with a receptacle that would do.
-spec fn options_for(inventory: Inventory, pad: Pad, neighbor: Neighbor?) -> Int {
-  inventory.probes.count(probe => any receptacle in inventory.receptacles {
-    would_do(probe, receptacle, pad, neighbor) and probe.stock > 0 and receptacle.stock > 0
-  })
-}
-
 // Pads with the fewest options go first, so that others are less likely to use up their probes.
 fn Inventory.serving_order(self, pads: [Pad], neighbors: [Neighbor?]) -> List<Int> {
   require neighbors.size == pads.size
@@ -189,39 +118,4 @@ fn Inventory.option_count(self, pad: Pad, neighbor: Neighbor?) -> Int {
       and probe.tip_diameter < pad.diameter
       and is_held(probe, widest)
   )
-}
-
-// Each footprint is at most the distance between the two pads, so their halves add up to no more.
-proof fn sound_choices_are_apart(a: Choice, b: Choice, inventory: Inventory, pads: [Pad]) {
-  require is_sound(a, inventory, pads), is_sound(b, inventory, pads)
-
-  claim a.index == b.index or not overlap(a, b)
-
-  if a.index == b.index { return }
-  distance = squared_pitch(a.pad, b.pad)
-  first = a.receptacle.diameter.units + 2 * a.receptacle.clearance.units
-  second = b.receptacle.diameter.units + 2 * b.receptacle.clearance.units
-  fits_each_distance(a.receptacle, pads, a.index, b.index)
-  fits_each_distance(b.receptacle, pads, b.index, a.index)  // The same holds from the other side.
-  halves_fit(first, second, distance)
-}
-
-// A receptacle that fits the pitch to the nearest pad also fits the distance to any other.
-proof fn fits_each_distance(receptacle: Receptacle, pads: [Pad], index: Size, other: Size) {
-  require index < pads.size, other < pads.size, other != index
-  require fits_pitch(receptacle, nearest_neighbor(pads, index))
-
-  claim square(receptacle.diameter.units + 2 * receptacle.clearance.units)
-    <= squared_pitch(pads[index], pads[other])
-
-  if nearest_neighbor(pads, index) is some(nearest) {
-    // Without this step, the proof needs a long search.
-    prove square(nearest.pitch.units) <= squared_pitch(pads[index], pads[other])
-  }
-}
-
-proof fn halves_fit(first: Int, second: Int, distance: Int) {
-  require square(first) <= distance, square(second) <= distance
-
-  claim square(first + second) <= 4 * distance
 }

@@ -21,8 +21,10 @@ part sharing
 part picking
 part nets
 part net_reasons
-part net_rules
 part spares
+part common_rules
+part pad_rules
+part net_rules
 part pacing
 part catalog
 part querying

@@ -78,35 +78,3 @@ fn Inventory.add_spares(self, edit bill: Bill, percent: SparePercent) {
     bill.probes[probe.number] = min(count + (count * percent).ceil_div(100), probe.stock)
   }
 }
-
-spec fn probes_in(bill: Bill, number: Text) -> Int { bill.probes.get(number) else 0 }
-
-// Whether `spares` gives what the bill has of this probe beyond `count`, or else leaves it out.
-spec fn lists_extra(spares: Map<Text, Int>, bill: Bill, number: Text, count: Int) -> Bool {
-  extra = probes_in(bill, number) - count
-  match spares.get(number) {
-    some(spare) => spare == extra and spare > 0
-    none => extra <= 0
-  }
-}
-
-// Whether `quantity` is `count` and the fewest spares that reach the percentage, or else all that
-// the supplier has.
-spec fn is_due(quantity: Int, count: Int, stock: Int, percent: Int) -> Bool {
-  spare = quantity - count
-  count <= quantity <= stock
-    and 100 * (spare - 1) < count * percent
-    and (100 * spare >= count * percent or quantity == stock)
-}
-
-// Whether `bill` is `bare` with the spares that each listed probe is due, and nothing else.
-spec fn has_spares_due(bill: Bill, bare: Bill, inventory: Inventory, percent: Int) -> Bool {
-  identical(bill.receptacles, bare.receptacles)
-    and every probe in inventory.probes {
-      is_due(probes_in(bill, probe.number), probes_in(bare, probe.number), probe.stock, percent)
-    }
-    and every number: Text {
-      probes_in(bill, number) == probes_in(bare, number)
-        or inventory.probes.any(probe => probe.number == number)
-    }
-}
