@@ -32,7 +32,7 @@ fn ask_for_probes(cursor: Text?, limits: Limits) -> Answer<Probe> fails CatalogE
   turn.finish<Probe>(match Catalog.probes(cursor) {
     :ok(answer) => :whole(answer)
     :cut_short(:ok(answer)) => :interrupted(answer)
-    :timed_out | :canceled | :malformed | :cut_short(_) => :missing
+    :timed_out | :canceled | :malformed => :missing
   })
 }
 
@@ -58,7 +58,7 @@ fn ask_for_receptacles(cursor: Text?, limits: Limits) -> Answer<Receptacle> fail
   turn.finish<Receptacle>(match Catalog.receptacles(cursor) {
     :ok(answer) => :whole(answer)
     :cut_short(:ok(answer)) => :interrupted(answer)
-    :timed_out | :canceled | :malformed | :cut_short(_) => :missing
+    :timed_out | :canceled | :malformed => :missing
   })
 }
 
