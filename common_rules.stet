@@ -41,10 +41,8 @@ spec fn span(receptacle: Receptacle) -> Int {
 
 // Whether the circles around two receptacles' clearances share any area. Both sides are doubled, so
 // that no diameter has to be halved.
-spec fn overlap(a: Choice, b: Choice) -> Bool {
-  diameters = a.receptacle.diameter.units + b.receptacle.diameter.units
-  clearances = a.receptacle.clearance.units + b.receptacle.clearance.units
-  4 * squared_pitch(a.pad, b.pad) < square(diameters + 2 * clearances)
+spec fn overlap(a: Receptacle, a_pad: Pad, b: Receptacle, b_pad: Pad) -> Bool {
+  4 * squared_pitch(a_pad, b_pad) < square(span(a) + span(b))
 }
 
 spec fn suits(probe: Probe, pad: Pad) -> Bool { promised_tips(pad.finish).has(probe.tip) }
@@ -55,8 +53,7 @@ spec fn fits_pad(probe: Probe, pad: Pad) -> Bool {
 
 spec fn fits_pitch(receptacle: Receptacle, neighbor: Neighbor?) -> Bool {
   match neighbor {
-    some(nearest) =>
-      receptacle.diameter.units + 2 * receptacle.clearance.units <= nearest.pitch.units
+    some(nearest) => span(receptacle) <= nearest.pitch.units
     none => true
   }
 }
@@ -71,9 +68,11 @@ spec fn would_do(probe: Probe, receptacle: Receptacle, pad: Pad, neighbor: Neigh
 
 spec fn probes_in(bill: Bill, number: Text) -> Int { bill.probes.get(number) else 0 }
 
+spec fn receptacles_in(bill: Bill, number: Text) -> Int { bill.receptacles.get(number) else 0 }
+
 spec fn are_left(probe: Probe, receptacle: Receptacle, bill: Bill) -> Bool {
-  (bill.probes.get(probe.number) else 0) < probe.stock
-    and (bill.receptacles.get(receptacle.number) else 0) < receptacle.stock
+  probes_in(bill, probe.number) < probe.stock
+    and receptacles_in(bill, receptacle.number) < receptacle.stock
 }
 
 // Whether any listed parts would do for the pad, whatever their stock.
@@ -122,8 +121,7 @@ spec fn is_better_probe(a: Probe, b: Probe, tips: [TipStyle]) -> Bool {
 
 // Whether `a` is slimmer than `b` with its clearance, or as slim and has an earlier part number.
 spec fn is_better_receptacle(a: Receptacle, b: Receptacle) -> Bool {
-  extra = a.diameter.units - b.diameter.units + 2 * (a.clearance.units - b.clearance.units)
-  extra < 0 or (extra == 0 and a.number < b.number)
+  span(a) < span(b) or (span(a) == span(b) and a.number < b.number)
 }
 
 // Whether the chosen parts would lose to this probe and receptacle.
@@ -148,19 +146,18 @@ spec fn has_none_better_left(
   }
 }
 
-spec fn bill_is_exact(plan: Plan) -> Bool {
+// Whether the bill has just these parts.
+spec fn bill_lists(bill: Bill, chosen: [Parts]) -> Bool {
   every number: Text {
-    (plan.bill.probes.get(number) else 0)
-        == plan.chosen.count(choice => choice.probe.number == number)
-      and (plan.bill.receptacles.get(number) else 0)
-        == plan.chosen.count(choice => choice.receptacle.number == number)
+    probes_in(bill, number) == chosen.count(parts => parts.probe.number == number)
+      and receptacles_in(bill, number) == chosen.count(parts => parts.receptacle.number == number)
   }
 }
 
 spec fn is_in_stock(bill: Bill, inventory: Inventory) -> Bool {
-  every probe in inventory.probes { (bill.probes.get(probe.number) else 0) <= probe.stock }
+  every probe in inventory.probes { probes_in(bill, probe.number) <= probe.stock }
     and every receptacle in inventory.receptacles {
-      (bill.receptacles.get(receptacle.number) else 0) <= receptacle.stock
+      receptacles_in(bill, receptacle.number) <= receptacle.stock
     }
 }
 
@@ -199,8 +196,7 @@ proof fn fits_each_distance(receptacle: Receptacle, pads: [Pad], index: Size, ot
   require index < pads.size, other < pads.size, other != index
   require fits_pitch(receptacle, nearest_neighbor(pads, index))
 
-  claim square(receptacle.diameter.units + 2 * receptacle.clearance.units)
-    <= squared_pitch(pads[index], pads[other])
+  claim square(span(receptacle)) <= squared_pitch(pads[index], pads[other])
 
   if nearest_neighbor(pads, index) is some(nearest) {
     // Without this step, the proof needs a long search.

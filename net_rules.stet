@@ -2,18 +2,7 @@
 
 part of probe_catalog
 
-spec fn as_choice(choice: NetChoice) -> Choice {
-  Choice {
-    index: choice.id.index,
-    pad: choice.pad,
-    probe: choice.probe,
-    receptacle: choice.receptacle,
-  }
-}
-
-spec fn parts_of(choice: NetChoice) -> Parts {
-  Parts { probe: choice.probe, receptacle: choice.receptacle }
-}
+spec fn NetChoice.parts(self) -> Parts { Parts { probe: @probe, receptacle: @receptacle } }
 
 spec fn is_in(id: PadId, nets: [BoardNet]) -> Bool {
   id.net < nets.size and id.index < nets[id.net].pads.size
@@ -76,17 +65,9 @@ spec fn is_best_fit(
       if would_do(probe, receptacle, choice.pad, none)
           and fits_among(receptacle, choice, chosen)
           and are_left(probe, receptacle, bill) {
-        not loses_to(parts_of(choice), probe, receptacle, promised_tips(choice.pad.finish))
+        not loses_to(choice.parts(), probe, receptacle, promised_tips(choice.pad.finish))
       }
     }
-  }
-}
-
-spec fn bill_lists(bill: Bill, chosen: [NetChoice]) -> Bool {
-  every number: Text {
-    (bill.probes.get(number) else 0) == chosen.count(choice => choice.probe.number == number)
-      and (bill.receptacles.get(number) else 0)
-        == chosen.count(choice => choice.receptacle.number == number)
   }
 }
 
@@ -98,7 +79,7 @@ spec fn has_right_parts(
 ) -> Bool {
   every choice in chosen { is_listed(choice, inventory, nets) }
     and every choice in chosen { is_best_fit(choice, chosen, bill, inventory) }
-    and bill_lists(bill, chosen)
+    and bill_lists(bill, chosen.map(choice => choice.parts()))
     and is_in_stock(bill, inventory)
 }
 
@@ -245,7 +226,7 @@ proof fn best_for_nearest_is_best_fit(
   require fits_pitch(chosen[at].receptacle, nearest_neighbor(pads, at))
   require has_none_better_left(
     inventory,
-    parts_of(chosen[at]),
+    chosen[at].parts(),
     pads[at],
     nearest_neighbor(pads, at),
     bill,

@@ -49,7 +49,9 @@ pub fn Inventory.plan_by_nets(self, nets: [BoardNet], spare_percent: SparePercen
 
   claim identical(result, NetPlan { ..bare, bill: result.bill })
   claim every a in result.chosen {
-    every b in result.chosen { a.id == b.id or not overlap(as_choice(a), as_choice(b)) }
+    every b in result.chosen {
+      a.id == b.id or not overlap(a.receptacle, a.pad, b.receptacle, b.pad)
+    }
   }
 
   claim every choice in result.chosen { choice.probe.tip_diameter < choice.pad.diameter }
@@ -79,7 +81,9 @@ pub fn Inventory.plan_by_nets(self, nets: [BoardNet], spare_percent: SparePercen
 
   var plan = @plan_probing(nets, pick_pads(self, nets))
   prove every a in plan.chosen {
-    every b in plan.chosen { a.id == b.id or not overlap(as_choice(a), as_choice(b)) }
+    every b in plan.chosen {
+      a.id == b.id or not overlap(a.receptacle, a.pad, b.receptacle, b.pad)
+    }
   } by {
     if a.id != b.id {
       halves_fit(span(a.receptacle), span(b.receptacle), squared_pitch(a.pad, b.pad))
@@ -166,11 +170,11 @@ fn Inventory.give_parts(self, nets: [BoardNet], picked: [PadId]) -> (List<NetCho
     }
 
     invariant every done, choice in chosen {
-      has_none_better_left(self, parts_of(choice), choice.pad, nearest_neighbor(pads, done), bill)
+      has_none_better_left(self, choice.parts(), choice.pad, nearest_neighbor(pads, done), bill)
     }
 
     invariant every each: PadId { chosen.count(choice => choice.id == each) <= 1 }
-    invariant bill_lists(bill, chosen) and is_in_stock(bill, self)
+    invariant bill_lists(bill, chosen.map(choice => choice.parts())) and is_in_stock(bill, self)
 
     Parts { probe, receptacle } = choose(self, pads[at], nearest_neighbor(pads, at), bill) catch _ {
       panic("every picked pad can have parts")

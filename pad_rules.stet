@@ -2,6 +2,8 @@
 
 part of probe_catalog
 
+spec fn Choice.parts(self) -> Parts { Parts { probe: @probe, receptacle: @receptacle } }
+
 // Whether the barrel is no wider than its receptacle, nor than the pitch to the nearest pad.
 spec fn barrel_fits(choice: Choice, pads: [Pad]) -> Bool {
   barrel = choice.probe.barrel_diameter
@@ -19,11 +21,10 @@ spec fn is_sound(choice: Choice, inventory: Inventory, pads: [Pad]) -> Bool {
 }
 
 spec fn is_best(choice: Choice, inventory: Inventory, pads: [Pad], bill: Bill) -> Bool {
-  parts = Parts { probe: choice.probe, receptacle: choice.receptacle }
   choice.index < pads.size
     and has_none_better_left(
       inventory,
-      parts,
+      choice.parts(),
       choice.pad,
       nearest_neighbor(pads, choice.index),
       bill,
@@ -53,13 +54,10 @@ spec fn options_for(inventory: Inventory, pad: Pad, neighbor: Neighbor?) -> Int 
 proof fn sound_choices_are_apart(a: Choice, b: Choice, inventory: Inventory, pads: [Pad]) {
   require is_sound(a, inventory, pads), is_sound(b, inventory, pads)
 
-  claim a.index == b.index or not overlap(a, b)
+  claim a.index == b.index or not overlap(a.receptacle, a.pad, b.receptacle, b.pad)
 
   if a.index == b.index { return }
-  distance = squared_pitch(a.pad, b.pad)
-  first = a.receptacle.diameter.units + 2 * a.receptacle.clearance.units
-  second = b.receptacle.diameter.units + 2 * b.receptacle.clearance.units
   fits_each_distance(a.receptacle, pads, a.index, b.index)
   fits_each_distance(b.receptacle, pads, b.index, a.index)  // The same holds from the other side.
-  halves_fit(first, second, distance)
+  halves_fit(span(a.receptacle), span(b.receptacle), squared_pitch(a.pad, b.pad))
 }

@@ -54,7 +54,7 @@ claim every finish in [Finish.osp, :bare_copper, :hasl, :lead_free_hasl] {
 
 // The diameter of the circle that a receptacle needs to itself. It's the least pitch that it fits.
 pub fn Receptacle.footprint(self) -> Mm uses nothing {
-  claim result.units == @diameter.units + 2 * @clearance.units
+  claim result.units == span(self)
 
   @diameter + @clearance * 2
 }

@@ -16,7 +16,9 @@ pub fn Inventory.plan(self, pads: [Pad], spare_percent: SparePercent = 0) -> Pla
 
   claim identical(result, Plan { ..bare, bill: result.bill })
   claim every a in result.chosen {
-    every b in result.chosen { a.index == b.index or not overlap(a, b) }
+    every b in result.chosen {
+      a.index == b.index or not overlap(a.receptacle, a.pad, b.receptacle, b.pad)
+    }
   }
 
   claim every choice in result.chosen { choice.probe.tip_diameter < choice.pad.diameter }
@@ -27,7 +29,7 @@ pub fn Inventory.plan(self, pads: [Pad], spare_percent: SparePercent = 0) -> Pla
   claim every index in 0..pads.size { answers_for(result, index) == 1 }
   claim result.chosen.map(choice => choice.index).is_sorted()
   claim result.unserved.map(refusal => refusal.index).is_sorted()
-  claim bill_is_exact(bare)
+  claim bill_lists(bare.bill, bare.chosen.map(choice => choice.parts()))
   claim has_spares_due(result.bill, bare.bill, self, spare_percent)
   claim every number: Text {
     probes_in(result.bill, number)
@@ -55,7 +57,8 @@ fn Inventory.plan_without_spares(self, pads: [Pad]) -> Plan {
       answers_for(plan, at) == order[..done].count(each => each == at)
     }
 
-    invariant bill_is_exact(plan) and is_in_stock(plan.bill, self)
+    invariant bill_lists(plan.bill, plan.chosen.map(choice => choice.parts()))
+    invariant is_in_stock(plan.bill, self)
 
     @serve(edit plan, pads, index, neighbors[index])
   }
@@ -63,7 +66,9 @@ fn Inventory.plan_without_spares(self, pads: [Pad]) -> Plan {
   plan.chosen.sort_by(choice => choice.index)
   plan.unserved.sort_by(refusal => refusal.index)
   prove every a in plan.chosen {
-    every b in plan.chosen { a.index == b.index or not overlap(a, b) }
+    every b in plan.chosen {
+      a.index == b.index or not overlap(a.receptacle, a.pad, b.receptacle, b.pad)
+    }
   } by {
     sound_choices_are_apart(a, b, self, pads)
   }

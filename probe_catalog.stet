@@ -65,7 +65,9 @@ pub fn plan_fixture(
   // The spec's rules for a plan, as its caller sees them.
   claim if succeeds {
     every a in result.chosen {
-      every b in result.chosen { a.index == b.index or not overlap(a, b) }
+      every b in result.chosen {
+        a.index == b.index or not overlap(a.receptacle, a.pad, b.receptacle, b.pad)
+      }
     }
   }
 
