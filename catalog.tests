@@ -1,4 +1,5 @@
 import sim
+import ./helpers { pad_at }
 
 with probe_catalog
 
@@ -19,7 +20,7 @@ test "an empty page needn't be the last" {
 }
 
 test "a fixture is planned from the catalog" {
-  plan = plan_fixture([Pad { name: "GND", x: 0, y: 0, diameter: 1, finish: :osp }])
+  plan = plan_fixture([pad_at(0, finish: :osp)])
   expect plan.chosen.map(choice => choice.probe.number) == ["P100-blade"]
 }
 

@@ -1,4 +1,4 @@
-import ./helpers { gold_pad, net_at, probed, short_nets, unprobed }
+import ./helpers { net_at, pad_at, probed, short_nets, unprobed }
 
 // The first pad of each of these nets.
 fn first_pads(nets: [Size]) -> List<PadId> { nets.map(net => PadId { net, index: 0 }) }
@@ -8,7 +8,7 @@ test "parts go out in the order picked, and are listed in the order given" {
   plan = sample_inventory(stock: 1).plan_probing(nets, first_pads([1, 0]))
   expect probed(plan) == ["A0 P75-dome", "B0 P100-dome"]
   expect plan.unserved
-    == [Unprobed { id: PadId { net: 0, index: 1 }, pad: gold_pad(1.1), reason: :not_needed }]
+    == [Unprobed { id: PadId { net: 0, index: 1 }, pad: pad_at(1.1), reason: :not_needed }]
   expect plan.short == [ShortNet { net: 2, name: "none", wanted: 2, got: 0 }]
   expect plan.bill.receptacles == Map.of_pairs([("R100", 1), ("R75", 1)])
 }
@@ -16,7 +16,7 @@ test "parts go out in the order picked, and are listed in the order given" {
 test "what the catalog lacks comes before too_close, and not_needed before both" {
   sample = sample_inventory()
   domes = Inventory(sample.probes.filter(probe => probe.tip == :dome), sample.receptacles[..1])
-  pads = [gold_pad(0), Pad { ..gold_pad(1), finish: :hasl }, gold_pad(1, 0.3), gold_pad(1, 0.5)]
+  pads = [pad_at(0), pad_at(1, finish: :hasl), pad_at(1, 0.3), pad_at(1, 0.5)]
   plan = domes.plan_probing([BoardNet { name: "A", pads, wanted: 2 }], first_pads([0]))
   expect unprobed(plan) == ["A1 no_suitable_tip", "A2 pad_too_small 0.4", "A3 no_receptacle"]
   expect short_nets(plan) == ["A 1 of 2"]
@@ -35,7 +35,7 @@ test "a pad is too close if either it or the probed pad has no parts that fit" {
   // Solder only has the widest series here, so it needs 2.54 mm.
   sample = sample_inventory()
   probes = sample.probes.filter(probe => probe.tip == :dome or probe.series == "100")
-  solder = BoardNet { name: "B", pads: [Pad { ..gold_pad(4), finish: :hasl }] }
+  solder = BoardNet { name: "B", pads: [pad_at(4, finish: :hasl)] }
   nets = [net_at("A", [0]), solder, net_at("C", [1.5])]
 
   // A is nearer to C than B is, but isn't in its way.

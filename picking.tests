@@ -1,4 +1,4 @@
-import ./helpers { gold_pad, net_at, probed, short_nets, unprobed }
+import ./helpers { net_at, pad_at, probed, short_nets, unprobed }
 
 fn plan_of(nets: [BoardNet]) -> NetPlan { sample_inventory().plan_by_nets(nets) }
 
@@ -26,7 +26,7 @@ test "a probe takes a pad's room right up to the widest pitch, on either side" {
 }
 
 test "a net takes the pad that would get the widest barrel" {
-  pads = [gold_pad(1.27), gold_pad(10, 0.8), gold_pad(20)]
+  pads = [pad_at(1.27), pad_at(10, 0.8), pad_at(20)]
   plan = plan_of([net_at("A", [0]), BoardNet { name: "B", pads }])
   expect probed(plan) == ["A0 P100-dome", "B2 P100-dome"]
   expect unprobed(plan) == ["B0 not_needed", "B1 not_needed"]
@@ -44,7 +44,7 @@ test "of two nets that are too close, the first gets the probe, unless the other
 }
 
 test "the net with the fewest spare pads goes first, and a pad that can't be served isn't spare" {
-  padded = BoardNet { name: "B", pads: [gold_pad(1.1), gold_pad(10, 0.4)] }
+  padded = BoardNet { name: "B", pads: [pad_at(1.1), pad_at(10, 0.4)] }
   expect short_nets(plan_of([padded, net_at("A", [0])])) == ["A 0 of 1"]
 
   greedy = net_at("B", [1.1], wanted: each(2, Int.max_value()))
@@ -52,7 +52,7 @@ test "the net with the fewest spare pads goes first, and a pad that can't be ser
 }
 
 test "a short net keeps what it got, and each of its other pads has a reason" {
-  pads = [gold_pad(0), gold_pad(10, 0.4), gold_pad(0)]
+  pads = [pad_at(0), pad_at(10, 0.4), pad_at(0)]
   plan = plan_of([BoardNet { name: "A", pads, wanted: 3 }, net_at("B", [])])
   expect probed(plan) == ["A0 P100-dome"]
   expect unprobed(plan) == ["A1 pad_too_small 0.4", "A2 too_close A0 0"]
@@ -96,7 +96,7 @@ test "a probe moves aside after many others have been placed" {
   plan = plan_of(busy_board([0, 10]))
   expect plan.chosen[50..].map(choice => choice.pad.x) == [1.1, 10] and plan.short.is_empty()
   expect plan.unserved
-    == [Unprobed { id: PadId { net: 51, index: 0 }, pad: gold_pad(0), reason: :not_needed }]
+    == [Unprobed { id: PadId { net: 51, index: 0 }, pad: pad_at(0), reason: :not_needed }]
   expect plan.bill.probes == Map.of_pairs([("P100-dome", 52)])
   expect plan.bill.receptacles == Map.of_pairs([("R100", 52)])
 }
@@ -122,7 +122,7 @@ test "an open pad comes before a move, and a probe moves to its widest barrel" {
 
 // Its other pad is narrow, so it takes the one at 2 mm even beside a probe at 0.
 fn net_at_two(priority: Int) -> BoardNet {
-  BoardNet { name: "B", pads: [gold_pad(2), gold_pad(20, 0.8)], priority }
+  BoardNet { name: "B", pads: [pad_at(2), pad_at(20, 0.8)], priority }
 }
 
 test "two probes don't move for one pad" {
@@ -178,8 +178,8 @@ test "a late probe takes leftover parts, if the nets' order would leave another 
   sample = sample_inventory()
   crown = Probe { ..sample.probes[1], stock: 1 }
   inventory = Inventory([sample.probes[0], crown], sample.receptacles)
-  tin = Pad { ..gold_pad(2), finish: :immersion_tin }
-  solder = Pad { ..gold_pad(-2), finish: :hasl }
+  tin = pad_at(2, finish: :immersion_tin)
+  solder = pad_at(-2, finish: :hasl)
   plan = inventory.plan_by_nets([
     net_at("A", [0, 10], priority: 2),
     net_at("B", [4, 20], priority: 2),

@@ -1,8 +1,5 @@
 import random
-
-fn test_pad(name: Str, x: Coordinate, diameter: Diameter = 1, finish: Finish = :enig) -> Pad {
-  Pad { name, x, y: 0, diameter, finish }
-}
+import ./helpers { pad_at, random_pad, scarce_inventory }
 
 fn probes_of(plan: Plan) -> List<Text> {
   plan.chosen.map(choice => "{choice.pad.name} {choice.probe.number}")
@@ -14,12 +11,12 @@ fn reasons_of(plan: Plan) -> List<(Text, Reason)> {
 
 test "each pad gets parts or a reason, and the bill adds the parts up" {
   plan = sample_inventory().plan([
-    test_pad("A", 0),
-    test_pad("B", 2.54, finish: :hasl),
-    test_pad("tiny", 20, diameter: 0.3),
-    test_pad("C", 21.27),
-    test_pad("left", 30),
-    test_pad("right", 31),
+    pad_at(0, name: "A"),
+    pad_at(2.54, finish: :hasl, name: "B"),
+    pad_at(20, diameter: 0.3, name: "tiny"),
+    pad_at(21.27, name: "C"),
+    pad_at(30, name: "left"),
+    pad_at(31, name: "right"),
   ])
 
   expect probes_of(plan) == ["A P100-dome", "B P100-crown", "C P50-dome"]
@@ -36,12 +33,12 @@ test "each pad gets parts or a reason, and the bill adds the parts up" {
 test "no pads need no parts" { expect sample_inventory().plan([]) == Plan {} }
 
 test "a pad that's listed twice isn't drilled twice" {
-  plan = sample_inventory().plan([test_pad("A", 0), test_pad("A", 0)])
+  plan = sample_inventory().plan([pad_at(0, name: "A"), pad_at(0, name: "A")])
   expect plan.chosen.is_empty() and plan.unserved.map(refusal => refusal.index) == [0, 1]
 }
 
 test "pads fall back on slimmer barrels until the stock runs out" {
-  pads = [test_pad("A", 0), test_pad("B", 5), test_pad("C", 10), test_pad("D", 15)]
+  pads = [pad_at(0, name: "A"), pad_at(5, name: "B"), pad_at(10, name: "C"), pad_at(15, name: "D")]
   plan = sample_inventory(stock: 1).plan(pads)
   expect probes_of(plan) == ["A P100-dome", "B P75-dome", "C P50-dome"]
   expect reasons_of(plan) == [("D", :out_of_stock)]
@@ -51,8 +48,8 @@ test "a pad with other options leaves a scarce part to the pad that needs it" {
   sample = sample_inventory(stock: 1)
   inventory = Inventory(sample.probes[..2], sample_inventory().receptacles)
   plan = inventory.plan([
-    test_pad("tin", 0, finish: :immersion_tin),
-    test_pad("solder", 5, finish: :hasl),
+    pad_at(0, finish: :immersion_tin, name: "tin"),
+    pad_at(5, finish: :hasl, name: "solder"),
   ])
   expect probes_of(plan) == ["tin P100-dome", "solder P100-crown"]
 }
@@ -61,10 +58,10 @@ test "a pad with room for only one series gets its scarce parts before a pad tha
   sample = sample_inventory(stock: 1)
   inventory = Inventory(sample.probes, [sample.receptacles[0], sample.receptacles[2]])
   plan = inventory.plan([
-    test_pad("roomy", 0),
-    test_pad("also roomy", 10),
-    test_pad("tight", 20),
-    test_pad("tiny", 21.27, diameter: 0.3),
+    pad_at(0, name: "roomy"),
+    pad_at(10, name: "also roomy"),
+    pad_at(20, name: "tight"),
+    pad_at(21.27, diameter: 0.3, name: "tiny"),
   ])
 
   expect probes_of(plan) == ["roomy P100-dome", "tight P50-dome"]
@@ -202,19 +199,8 @@ fn usable_parts(inventory: Inventory, pads: [Pad], index: Int) -> List<Parts> {
 // These boards are crowded and their stock is short, so that pads compete for parts.
 test "scarce parts go to the same pads as in a slow model" (seed: u32) {
   var rng = random.new(seed)
-  pads = List.filled_by(12, _ => Pad {
-    name: "TP",
-    x: Mm.units(rng.below(14) * 6_350),
-    y: Mm.units(rng.below(14) * 6_350),
-    diameter: Mm.units(4_000 + rng.below(8) * 1_000),
-    finish: Finish.all[rng.below(8)],
-  })
-
-  sample = sample_inventory()
-  inventory = Inventory(
-    sample.probes.map(probe => Probe { ..probe, stock: rng.below(3) }),
-    sample.receptacles.map(receptacle => Receptacle { ..receptacle, stock: rng.below(5) }),
-  )
+  pads = List.filled_by(12, _ => random_pad(edit rng, side: 14))
+  inventory = scarce_inventory(edit rng, most_receptacles: 4)
 
   var given = List<Parts?>.filled(pads.size, none)
   for Choice { index, probe, receptacle, .. } in inventory.plan(pads).chosen {
@@ -228,6 +214,6 @@ test "a probe that's listed in a series whose receptacles it can't enter isn't c
   sample = sample_inventory()
   misfiled = Probe { ..sample.probes[6], number: "misfiled", barrel_diameter: 2.36 }
   inventory = Inventory(sample.probes + [misfiled], sample.receptacles)
-  expect probes_of(inventory.plan([test_pad("A", 0), test_pad("B", 1.27)]))
+  expect probes_of(inventory.plan([pad_at(0, name: "A"), pad_at(1.27, name: "B")]))
     == ["A P50-dome", "B P50-dome"]
 }

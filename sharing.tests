@@ -1,5 +1,5 @@
 import random
-import ./helpers { odd_inventory }
+import ./helpers { odd_inventory, random_pad }
 
 // Gives some candidates a new room, and then puts most of them in a new order.
 fn Dispenser.shake(edit self, edit rng: random.Rng) {
@@ -19,14 +19,7 @@ fn Dispenser.shake(edit self, edit rng: random.Rng) {
 
 test "each pad gets its best parts that are left, whatever the earlier sharing was" (seed: u32) {
   var rng = random.new(seed)
-  pads = List.filled_by(30, _ => Pad {
-    name: "TP",
-    x: 0,
-    y: 0,
-    diameter: Mm.units(4_000 + rng.below(8) * 1_000),
-    finish: Finish.all[rng.below(8)],
-  })
-
+  pads = List.filled_by(30, _ => random_pad(edit rng))
   inventory = odd_inventory(edit rng, each(2, 5, 12))
   var dispenser = Search(inventory, [BoardNet { name: "A", pads }]).dispenser
   for _ in 0..10 {

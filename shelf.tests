@@ -1,9 +1,5 @@
 import random
-import ./helpers { odd_inventory }
-
-fn pad_of(diameter: Diameter, finish: Finish = :enig) -> Pad {
-  Pad { name: "TP", x: 0, y: 0, diameter, finish }
-}
+import ./helpers { odd_inventory, pad_at, random_pad }
 
 test "the shelf hands out the same parts as choose, until they run out" (seed: u32) {
   var rng = random.new(seed)
@@ -11,7 +7,7 @@ test "the shelf hands out the same parts as choose, until they run out" (seed: u
   shelf = Shelf(inventory)
   var stock = copy shelf.stock, bill = Bill {}
   for _ in 0..30 {
-    pad = pad_of(Mm.units(4_000 + rng.below(8) * 1_000), Finish.all[rng.below(8)])
+    pad = random_pad(edit rng)
     pitch = Mm.units(7_700 + rng.below(5) * 5_000 - rng.below(2))
     neighbor = Neighbor { index: 0, pitch }
     pairing = shelf.best(pad, pitch.units.pow(2), stock) else {
@@ -33,5 +29,5 @@ test "the widest receptacle that a catalog can list fits a pad that's alone" {
   probe = sample_inventory().probes[0]
   huge = Receptacle { number: "R", series: "100", diameter: 100_000, clearance: 100_000, stock: 1 }
   shelf = Shelf(Inventory([probe], [huge]))
-  expect shelf.best(pad_of(1), all_the_room, shelf.stock) is not none
+  expect shelf.best(pad_at(0), all_the_room, shelf.stock) is not none
 }

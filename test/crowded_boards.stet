@@ -1,13 +1,18 @@
 // Checks that crowded boards of 2,000 nets and 5,000 pads are each planned in under 10 seconds.
+// It also pins seven of those plans by their fingerprints, so it fails if any of them changes.
 
 import probe_catalog {
-  BoardNet, Finish, Inventory, Mm, NetChoice, NetPlan, Pad, Probe, Receptacle, TipStyle, Unprobed,
+  BoardNet, Finish, Inventory, Mm, NetChoice, NetPlan, Pad, Parts, Probe, Receptacle, TipStyle,
+  Unprobed,
 }
 import random
 
 const plenty = 10_000
 
-// The fakes' sample catalog, which only tests can import.
+// Every style but `other`, which is never chosen.
+const known_tips: List<TipStyle> = TipStyle.all.filter(tip => tip != :other)
+
+// A copy of the fakes' sample parts, since a script can't import those.
 fn sample_catalog() -> Inventory {
   var probes = List<Probe>(), receptacles = List<Receptacle>()
   stock = plenty
@@ -28,18 +33,27 @@ fn sample_catalog() -> Inventory {
   Inventory(probes, receptacles)
 }
 
+// A probe and the receptacle of one of the sample's series. As `at` counts up, they take each
+// series over and over.
+fn sample_parts(sample: Inventory, at: Size) -> Parts {
+  receptacle = sample.receptacles[at % sample.receptacles.size]
+  probe = sample.probes.first_where(each => each.series == receptacle.series)
+    else panic("each series has probes")
+  Parts { probe, receptacle }
+}
+
 // The sample's three series, with this many probes in all, and `kinds` of receptacle in each.
 fn large_catalog(probes: Size, probe_stock: Size, kinds: u16, receptacle_stock: Size) -> Inventory {
   sample = sample_catalog()
   Inventory(
     List.filled_by(probes, at => Probe {
-      ..sample.probes[at % 3 * 3],
+      ..sample_parts(sample, at).probe,
       number: "P{at}",
-      tip: TipStyle.all[at % 7],
+      tip: known_tips[at % known_tips.size],
       stock: probe_stock,
     }),
     List.filled_by(3 * Int(kinds), at => Receptacle {
-      ..sample.receptacles[at % 3],
+      ..sample_parts(sample, at).receptacle,
       number: "R{at}",
       stock: receptacle_stock,
     }),
@@ -59,11 +73,11 @@ fn drawn_catalog(edit rng: random.Rng, shortage: Shortage) -> Inventory {
   receptacle_count = 30 + rng.below(if lacks_receptacles { 120 } else { 2_970 })
 
   probes = List.filled_by(probe_count, at => {
-    like = sample.probes[at % 3 * 3]
+    like = sample_parts(sample, at).probe
     Probe {
       number: "P{at}",
       series: "S{at % series}",
-      tip: TipStyle.all[rng.below(7)],
+      tip: known_tips[rng.below(known_tips.size)],
       tip_diameter: like.tip_diameter + Mm.units(rng.below(2_000) - 1_000),
       barrel_diameter: like.barrel_diameter - Mm.units(rng.below(1_000)),
       stock: if lacks_probes { 1_500 / probe_count } else { plenty },
@@ -71,7 +85,7 @@ fn drawn_catalog(edit rng: random.Rng, shortage: Shortage) -> Inventory {
   })
 
   receptacles = List.filled_by(receptacle_count, at => {
-    like = sample.receptacles[at % 3]
+    like = sample_parts(sample, at).receptacle
     Receptacle {
       ..like,
       number: "R{at}",

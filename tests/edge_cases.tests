@@ -2,28 +2,28 @@
 
 import grants
 import probe_catalog {
-  BoardNet, Bill, Catalog, HttpCatalog, Inventory, Limits, Neighbor, Pad, Page, Receptacle,
+  BoardNet, Bill, Catalog, HttpCatalog, Inventory, Limits, Neighbor, Page, Receptacle,
 }
 import web
-import ../helpers { gold_pad, net_at, probed, unprobed }
+import ../helpers { net_at, pad_at, probed, unprobed }
 
 with probe_catalog
 
 test "a diagonal pitch is exact, and is reported rounded down" {
   first = net_at("A", [0])
-  fitting = BoardNet { name: "B", pads: [Pad { ..gold_pad(0.8981), y: 0.8981 }] }
+  fitting = BoardNet { name: "B", pads: [pad_at(0.8981, y: 0.8981)] }
   both = probe_catalog.plan_fixture_by_nets([first, fitting])
   expect probed(both) == ["A0 P50-dome", "B0 P50-dome"]
   expect both.chosen.map(choice => choice.receptacle.number) == ["R50", "R50"]
 
-  closer = BoardNet { name: "B", pads: [Pad { ..gold_pad(0.898), y: 0.898 }] }
+  closer = BoardNet { name: "B", pads: [pad_at(0.898, y: 0.898)] }
   one = probe_catalog.plan_fixture_by_nets([first, closer])
   expect probed(one) == ["A0 P100-dome"] and one.chosen[0].receptacle.number == "R100"
   expect unprobed(one) == ["B0 too_close A0 1.2699"] and one.short.map(net => net.name) == ["B"]
 }
 
 test "a pad that can't be probed crowds its neighbor by pads, and not by nets" {
-  pads = [gold_pad(0, 0.3), gold_pad(1)]
+  pads = [pad_at(0, 0.3), pad_at(1)]
   by_pads = probe_catalog.plan_fixture(pads)
   expect by_pads.unserved.map(refusal => refusal.reason)
     == [:pad_too_small(0.4), :too_close(Neighbor { index: 0, pitch: 1 })]
@@ -43,7 +43,7 @@ test "a part that's listed again on a later page counts as that listing" {
 
   Catalog.receptacles.answer_next(:ok(:page(Page { items: listed, next: "more" })))
   Catalog.receptacles.answer_next(:ok(:page(Page { items: [again] })))
-  plan = probe_catalog.plan_fixture([gold_pad(0, 0.5)])
+  plan = probe_catalog.plan_fixture([pad_at(0, 0.5)])
   expect plan.unserved.map(refusal => refusal.reason) == [reason]
 }
 
@@ -55,12 +55,12 @@ test "pads with equally many probes take the slimmest receptacles in the order g
     Receptacle { ..slim, number: "R50W", diameter: 1.7 },
   ])
 
-  roomy_first = inventory.plan([gold_pad(20), gold_pad(30), gold_pad(0), gold_pad(1.27)])
+  roomy_first = inventory.plan([pad_at(20), pad_at(30), pad_at(0), pad_at(1.27)])
   expect roomy_first.chosen.map(choice => "{choice.index} {choice.receptacle.number}")
     == ["0 R50", "1 R50"]
   expect roomy_first.unserved.map(refusal => refusal.reason) == [:out_of_stock, :out_of_stock]
 
-  crowded_first = inventory.plan([gold_pad(0), gold_pad(1.27), gold_pad(20), gold_pad(30)])
+  crowded_first = inventory.plan([pad_at(0), pad_at(1.27), pad_at(20), pad_at(30)])
   expect crowded_first.chosen.map(choice => choice.receptacle.number)
     == ["R50", "R50", "R50W", "R50W"]
 }

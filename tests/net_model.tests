@@ -1,12 +1,12 @@
-// Compares planning by nets with a slow planner that's written from the ticket's words and
-// NOTES.md.
+// Compares planning by nets with a slow planner that's written from NOTES.md, and from the
+// sections "Planning by nets" and "Spare probes" of README.md.
 
 import probe_catalog {
-  BoardNet, Finish, Inventory, Mm, NetChoice, NetNeighbor, NetPlan, NetReason, Pad, PadId, Parts,
-  Receptacle, Probe, ShortNet, SparePercent, Unprobed,
+  BoardNet, Inventory, Mm, NetChoice, NetNeighbor, NetPlan, NetReason, Pad, PadId, Parts, ShortNet,
+  SparePercent, Unprobed,
 }
 import random
-import ../helpers { odd_inventory }
+import ../helpers { odd_inventory, random_pad, scarce_inventory }
 
 // `order` has the nets' places, first to last.
 data Model { inventory: Inventory, nets: List<BoardNet>, order: List<Int> }
@@ -168,18 +168,11 @@ fn Model.plan(self, spare_percent: Int = 0) -> NetPlan {
   plan
 }
 
-// The pads are on a small grid of 0.635 mm, so that they crowd each other and their pitches tie.
 fn crowded_nets(edit rng: random.Rng, most_nets: Int = 10) -> List<BoardNet> {
   side = 3 + rng.below(most_nets)
   List.filled_by(1 + rng.below(most_nets), at => BoardNet {
     name: "N{at % 3}",
-    pads: List.filled_by(rng.below(5), _ => Pad {
-      name: "TP",
-      x: Mm.units(rng.below(side) * 6_350),
-      y: Mm.units(rng.below(side) * 6_350),
-      diameter: Mm.units(4_000 + rng.below(8) * 1_000),
-      finish: Finish.all[rng.below(8)],
-    }),
+    pads: List.filled_by(rng.below(5), _ => random_pad(edit rng, side)),
     wanted: 1 + rng.below(3) * rng.below(2),
     priority: rng.below(3) - 1,
   })
@@ -188,13 +181,9 @@ fn crowded_nets(edit rng: random.Rng, most_nets: Int = 10) -> List<BoardNet> {
 type Supply = ample | scarce | odd_and_ample | odd_and_scarce
 
 fn Supply.inventory(self, edit rng: random.Rng) -> Inventory {
-  sample = probe_catalog.sample_inventory()
   match self {
-    :ample => sample
-    :scarce => Inventory(
-      sample.probes.map(probe => Probe { ..probe, stock: rng.below(3) }),
-      sample.receptacles.map(receptacle => Receptacle { ..receptacle, stock: rng.below(6) }),
-    )
+    :ample => probe_catalog.sample_inventory()
+    :scarce => scarce_inventory(edit rng, most_receptacles: 5)
     :odd_and_ample => odd_inventory(edit rng, 100)
     :odd_and_scarce => odd_inventory(edit rng, 3)
   }

@@ -1,16 +1,11 @@
 // Asks for spares as another program would.
 
-import probe_catalog { Bill, Catalog, Mm, NetPlan, Pad, Plan, SparePercent }
+import probe_catalog { Bill, Catalog, NetPlan, Pad, Plan, SparePercent }
 import sim
 import tasks
-import ../helpers { gold_pad, net_at, short_nets, unprobed }
+import ../helpers { net_at, pad_at, row, short_nets, unprobed }
 
 with probe_catalog
-
-// Pads at 0, 10 mm, 20 mm and so on.
-fn row(count: Size) -> List<Pad> {
-  List.filled_by(count, at => gold_pad(Mm.units(at * 100_000)))
-}
 
 // The plan straight from the catalog, which has to be the one from its inventory too.
 fn plan_of(pads: [Pad], spare_percent: SparePercent) -> Plan {
@@ -37,21 +32,21 @@ test "there are no spares at 0%, which is the default" {
 
 test "each size of probe is rounded by itself" {
   (percent, slim, spare) = each((1, 3, 1), (100, 4, 2))
-  plan = plan_of([gold_pad(0), gold_pad(1.27), gold_pad(10)], percent)
+  plan = plan_of([pad_at(0), pad_at(1.27), pad_at(10)], percent)
   expect plan.bill.probes == Map.of_pairs([("P50-dome", slim), ("P100-dome", 2)])
   expect plan.spares() == Map.of_pairs([("P50-dome", spare), ("P100-dome", 1)])
   expect plan.bill.receptacles == Map.of_pairs([("R50", 2), ("R100", 1)])
 }
 
 test "each tip of a series is rounded by itself" {
-  plan = plan_of([gold_pad(0), Pad { ..gold_pad(10), finish: :hasl }], 50)
+  plan = plan_of([pad_at(0), pad_at(10, finish: :hasl)], 50)
   expect plan.bill.probes == Map.of_pairs([("P100-dome", 2), ("P100-crown", 2)])
   expect plan.spares() == Map.of_pairs([("P100-dome", 1), ("P100-crown", 1)])
   expect plan.bill.receptacles == Map.of_pairs([("R100", 2)])
 }
 
 test "pads that get no probe get no spares" {
-  plan = plan_of([gold_pad(0), gold_pad(1.1)], 50)
+  plan = plan_of([pad_at(0), pad_at(1.1)], 50)
   expect plan.unserved.count(refusal => refusal.reason is :too_close(_)) == 2
   expect plan.bill == Bill {} and plan.spares().is_empty()
 }
