@@ -3,6 +3,47 @@ import ./helpers { pad_at }
 
 with probe_catalog
 
+// An empty catalog whose first queries, for either list, are answered as `late` says. One that's
+// interrupted gets no answer, unless that asks for a wait.
+type LateCatalog {
+  late: List<(Duration, LateAnswer)>,
+  // When each query ended.
+  ended: List<MonotonicTime> = [],
+}
+
+type LateAnswer = empty_page | down | throttled(Duration)
+
+fn LateCatalog.answer<Item: Owned>(edit self) -> Answer<Item>? {
+  (delay, answer) = @late.get(@ended.size) else (0s, :empty_page)
+  slept = tasks.sleep(delay)
+  @ended.push(Clock.monotonic())
+  match answer {
+    :throttled(wait) => :throttled(wait)
+    _ if slept is not :woke => none
+    :empty_page => :page(Page { items: [] })
+    :down => :unavailable("down")
+  }
+}
+
+LateCatalog is Catalog {
+  fn probes(edit self, _cursor: Text?) -> Catalog.probes {
+    answer = @answer<Probe>() else return :canceled
+    :ok(answer)
+  }
+
+  fn receptacles(edit self, _cursor: Text?) -> Catalog.receptacles {
+    answer = @answer<Receptacle>() else return :canceled
+    :ok(answer)
+  }
+}
+
+type BrokenCatalog {}
+
+BrokenCatalog is Catalog {
+  fn probes(self, _cursor: Text?) -> Catalog.probes { panic("broken") }
+  fn receptacles(self, _cursor: Text?) -> Catalog.receptacles { panic("broken") }
+}
+
 test "every page is read once, whatever its size" {
   Catalog.page_size = each(1, 3, 4, 9, 100)
   expect read_inventory() == sample_inventory()
@@ -104,7 +145,7 @@ test "a reader that's canceled stops asking" with Pace = stated_rate(1, 10s) {
 }
 
 test "a reader that's canceled in a query says so"
-    with Catalog = SlowCatalog { answers: [(20_000, :page(Page { items: [] }))] } {
+    with Catalog = LateCatalog { late: [(20s, :empty_page)] } {
   limits = Limits { max_attempts: 1 }
   expect tasks.cancel_when(
     () => read_inventory(limits),
@@ -145,28 +186,10 @@ test "a wait that the catalog asks for holds, even if its query was interrupted"
   expect Catalog.queries[0] - start >= 1m
 }
 
-// An empty catalog. One query hangs until it's interrupted, and then still asks for a minute.
-type HangingCatalog {
-  hangs_at: Int,
-  // When each query was answered.
-  answered: List<MonotonicTime> = [],
-}
-
-fn HangingCatalog.answer<Item: Owned>(edit self) -> Answer<Item> {
-  hangs = @answered.size == @hangs_at
-  if hangs { _ = tasks.sleep(1h) }
-  @answered.push(Clock.monotonic())
-  if hangs { :throttled(1m) } else { :page(Page { items: [] }) }
-}
-
-HangingCatalog is Catalog {
-  fn probes(edit self, _cursor: Text?) -> Catalog.probes { :ok(@answer()) }
-  fn receptacles(edit self, _cursor: Text?) -> Catalog.receptacles { :ok(@answer()) }
-}
-
 test "a wait that a canceled reader was given holds for the next one" {
   hangs_at = each(0, 1)  // That's the query for probes, or the one for receptacles.
-  with Catalog = HangingCatalog { hangs_at } {
+  prompt = List<(Duration, LateAnswer)>.filled(hangs_at, (0s, :empty_page))
+  with Catalog = LateCatalog { late: prompt + [(1h, :throttled(1m))] } {
     if each(true, false) {
       expect tasks.limit_waits(2s, () => read_inventory()) fails :canceled
     } else {
@@ -176,32 +199,22 @@ test "a wait that a canceled reader was given holds for the next one" {
       ) fails :canceled
     }
 
-    expect Catalog.answered.size == hangs_at + 1
+    expect Catalog.ended.size == hangs_at + 1
     expect read_inventory() succeeds
-    expect Catalog.answered[hangs_at + 1] - Catalog.answered[hangs_at] >= 1m
+    expect Catalog.ended[hangs_at + 1] - Catalog.ended[hangs_at] >= 1m
   }
 }
 
-test "one reader's short wait doesn't cancel the long one that another was given"
-    with Catalog = SlowCatalog { answers: [(100, :throttled(1m)), (200, :unavailable("down"))] } {
+test "one reader's short wait doesn't cancel the long one that another was given" {
   sim.set_max_delay(0ms)
-  tasks.each_index(2, _ => { _ = read_inventory() })
-  expect Catalog.queries.size == 4 and Catalog.queries[2] - Catalog.queries[0] >= 1m
-}
-
-// An empty catalog. Its first queries for probes get `answers`, each after so many milliseconds.
-shared type SlowCatalog { answers: List<(Int, Answer<Probe>)>, queries: List<MonotonicTime> = [] }
-
-SlowCatalog is Catalog {
-  fn probes(edit self, _cursor: Text?) -> Catalog.probes {
-    @queries.push(Clock.monotonic())
-    if @answers.is_empty() { return :ok(:page(Page { items: [] })) }
-    (delay, answer) = @answers.remove(0)
-    Sim.delay(delay)
-    :ok(answer)
-  }
-
-  fn receptacles(self, _cursor: Text?) -> Catalog.receptacles { :ok(:page(Page { items: [] })) }
+  start = Clock.monotonic()
+  firsts: [(Duration, LateAnswer)] = [(100ms, :throttled(1m)), (200ms, :down)]
+  tasks.each_index(2, reader => {
+    with Catalog = LateCatalog { late: [firsts[reader]] } {
+      _ = read_inventory()
+      expect Catalog.ended.size == 3 and Catalog.ended[1] - start >= 1m
+    }
+  })
 }
 
 test "a page that fails is asked for again, after longer and longer waits" {
@@ -221,10 +234,10 @@ test "the waits double up to 30 s, even if the catalog asks for less" {
 }
 
 test "a query has 30 s" {
-  (delay, tries) = each((29_900, 1), (30_100, 2))
-  with Catalog = SlowCatalog { answers: [(delay, :page(Page { items: [] }))] } {
+  (delay, tries) = each((29_900ms, 1), (30_100ms, 2))
+  with Catalog = LateCatalog { late: [(delay, :empty_page)] } {
     expect read_inventory() succeeds
-    expect Catalog.queries.size == tries
+    expect Catalog.probes.calls.size == tries
   }
 }
 
@@ -326,13 +339,6 @@ test "a reader that's stopped in a query doesn't keep its turn" with Pace = stat
   }) fails tasks.StopReport { .. }
 
   expect read_inventory() succeeds
-}
-
-type BrokenCatalog {}
-
-BrokenCatalog is Catalog {
-  fn probes(self, _cursor: Text?) -> Catalog.probes { panic("broken") }
-  fn receptacles(self, _cursor: Text?) -> Catalog.receptacles { panic("broken") }
 }
 
 test "any rate is kept, by any number of readers" (queries: u8, per_ms: u16, readers: u8) {

@@ -12,6 +12,51 @@ fn page_of(item: Str, next: Str = "null") -> web.SendResult {
   web.reply(200, `{"items":[` + item + `],"next":` + next + "}")
 }
 
+// A 200 from a server that gives no length, and ends the body by closing the connection.
+fn reply_without_length(body: Str) -> web.SendResult {
+  :response(web.Response { status: 200, body: copy body.bytes, maybe_truncated: true })
+}
+
+fn retry_after(value: Str, status: u16 = 429) -> web.SendResult {
+  web.reply(status, "", [("retry-after", value)])
+}
+
+// Reads a small catalog whose first query gets this reply, and returns how long that took.
+fn time_to_read(first: web.SendResult, limits: Limits = Limits {}) -> Duration {
+  grants.Site.replies = [first, page_of(dome), page_of(holder)]
+  start = Clock.monotonic()
+  expect read_inventory(limits).probes.size == 1
+  Clock.monotonic() - start
+}
+
+// A supplier with no parts, which only answers queries for "acme" that have 30 s.
+type StrictSite {}
+
+StrictSite is grants.Site {
+  fn send(self, service: Str, _path: Str, request: web.Request) -> grants.Site.send {
+    if service != "acme" or request.timeout != 30s { return :ok(:not_sent(:not_granted)) }
+    :ok(web.reply(200, no_parts))
+  }
+}
+
+// A supplier with no parts. It throttles one query, and notes when each one arrives.
+type ThrottlingSite {
+  throttles_at: Int,
+  reply: web.SendResult,
+  // How long that reply takes, unless the reader is interrupted first.
+  delay: Duration = 0s,
+  queries: List<MonotonicTime> = [],
+}
+
+ThrottlingSite is grants.Site {
+  fn send(edit self, _service: Str, _path: Str, _request: web.Request) -> grants.Site.send {
+    @queries.push(Clock.monotonic())
+    if @queries.size != @throttles_at + 1 { return :ok(web.reply(200, no_parts)) }
+    _ = tasks.sleep(@delay)
+    :ok(@reply)
+  }
+}
+
 test "pages are followed, and a cursor can't change the address" {
   grants.Site.replies = [
     page_of(dome, `"a&b/c"`),
@@ -52,15 +97,6 @@ test "every part of a long page is kept" {
 test "a query goes to the named service, and has 30 s"
     with grants.Site = StrictSite {}, Catalog = HttpCatalog { service: "acme" } {
   expect read_inventory() succeeds
-}
-
-type StrictSite {}
-
-StrictSite is grants.Site {
-  fn send(self, service: Str, _path: Str, request: web.Request) -> grants.Site.send {
-    if service != "acme" or request.timeout != 30s { return :ok(:not_sent(:not_granted)) }
-    :ok(web.reply(200, no_parts))
-  }
 }
 
 test "a tip's style is read in any case, and an unknown one is kept as other" {
@@ -153,14 +189,11 @@ test "a passing failure is tried again" {
     :not_sent(:timed_out),
     :lost(:no_response),
     :truncated(200, :ended_early),
+    :too_large(503, :body),
+    reply_without_length(`{"items":[{"num`),
   )
-  grants.Site.replies = [failure, page_of(dome), page_of(holder)]
-  expect read_inventory().probes.size == 1
-}
 
-// A 200 from a server that gives no length, and ends the body by closing the connection.
-fn reply_without_length(body: Str) -> web.SendResult {
-  :response(web.Response { status: 200, body: copy body.bytes, maybe_truncated: true })
+  expect time_to_read(failure) >= 1s
 }
 
 test "a page that breaks off anywhere is worth another try, and a whole one is read or refused" {
@@ -191,49 +224,9 @@ test "every status but 200 means the same whatever happens to its body, except f
   }
 }
 
-test "a page with no length is asked for again if it broke off" {
-  grants.Site.replies = [reply_without_length(`{"items":[{"num`), page_of(dome), page_of(holder)]
-  expect read_inventory().probes.size == 1
-}
-
-test "a 503 is tried again, even if its body is too large" {
-  grants.Site.replies = [:too_large(503, :body), page_of(dome), page_of(holder)]
-  expect read_inventory().probes.size == 1
-}
-
 test "a 401 is refused at once, even if its body broke off" {
   grants.Site.replies = [:truncated(401, :ended_early), page_of(dome), page_of(holder)]
   expect read_inventory() fails :refused("status 401")
-}
-
-test "a 429 whose body breaks off or is too large is tried again after 30 s" {
-  damaged: web.SendResult = each(:truncated(429, :ended_early), :too_large(429, :body))
-  grants.Site.replies = [damaged, page_of(dome), page_of(holder)]
-  start = Clock.monotonic()
-  expect read_inventory() succeeds
-  expect 30s <= Clock.monotonic() - start < 31s
-}
-
-test "a damaged 429 holds back the next reader, if its own has no more tries" {
-  damaged: web.SendResult = each(:truncated(429, :ended_early), :too_large(429, :body))
-  grants.Site.replies = [damaged, page_of(dome), page_of(holder)]
-  start = Clock.monotonic()
-  expect read_inventory(Limits { max_attempts: 1 }) fails :throttled
-  expect read_inventory() succeeds
-  expect 30s <= Clock.monotonic() - start < 31s
-}
-
-test "a whole 429 and a damaged 503 don't wait those 30 s" {
-  (reply, wait): (web.SendResult, Duration) = each(
-    (web.reply(429, "", [("retry-after", "10")]), 10s),
-    (web.reply(429), 1s),
-    (:truncated(503, :ended_early), 1s),
-  )
-
-  grants.Site.replies = [reply, page_of(dome), page_of(holder)]
-  start = Clock.monotonic()
-  expect read_inventory() succeeds
-  expect wait <= Clock.monotonic() - start < wait + 1s
 }
 
 test "a request that may still be on its way keeps its turn, and no other does"
@@ -247,44 +240,42 @@ test "a request that may still be on its way keeps its turn, and no other does"
     (web.reply(504), 1s),
   )
 
-  grants.Site.replies = [failure, page_of(dome), page_of(holder)]
-  start = Clock.monotonic()
-  expect read_inventory() succeeds
-  expect wait + 1s <= Clock.monotonic() - start < wait + 2s
+  expect wait + 1s <= time_to_read(failure) < wait + 2s
 }
 
-test "Retry-After is waited out" {
-  grants.Site.replies = [
-    web.reply(each(429, 503), "", [("retry-after", "90")]),
-    page_of(dome),
-    page_of(holder),
-  ]
-  start = Clock.monotonic()
-  expect read_inventory() succeeds
-  expect 90s <= Clock.monotonic() - start < 91s
-}
+// The rest of these tests are about 429s and Retry-Afters.
 
-test "a gateway's Retry-After is waited out" {
-  grants.Site.replies = [
-    web.reply(502, "", [("retry-after", "90")]),
-    page_of(dome),
-    page_of(holder),
-  ]
-  start = Clock.monotonic()
-  expect read_inventory() succeeds
-  expect 90s <= Clock.monotonic() - start < 91s
-}
-
-test "a Retry-After that's a date is waited out, though the catalog's clock is behind ours" {
-  headers = [
+test "the next try waits for a Retry-After, or 30 s after a damaged 429, or else 1 s" {
+  // This catalog's clock is far behind ours.
+  dated = [
     ("date", "Mon, 01 Jan 1990 10:00:00 GMT"),
     ("retry-after", "Mon, 01 Jan 1990 10:01:30 GMT"),
   ]
 
-  grants.Site.replies = [web.reply(429, "", headers), page_of(dome), page_of(holder)]
-  start = Clock.monotonic()
-  expect read_inventory() succeeds
-  expect 90s <= Clock.monotonic() - start < 91s
+  (reply, wait): (web.SendResult, Duration) = each(
+    (retry_after("10"), 10s),
+    (retry_after("90"), 90s),
+    (retry_after("90", status: 502), 90s),
+    (retry_after("90", status: 503), 90s),
+    (web.reply(429, "", dated), 90s),
+    (:truncated(429, :ended_early), 30s),
+    (:too_large(429, :body), 30s),
+    (web.reply(429), 1s),
+    (:truncated(503, :ended_early), 1s),
+  )
+
+  expect wait <= time_to_read(reply) < wait + 1s
+}
+
+test "a Retry-After of days is waited out in full, if the caller allows it" {
+  expect 72h <= time_to_read(retry_after("259200"), Limits { max_wait: 100h }) < 72h + 1s
+}
+
+test "a Retry-After of years is a failure, and no further query is sent" {
+  grants.Site.replies = [retry_after("999999999999")]
+  expect read_inventory() fails :throttled
+  expect read_inventory() fails :throttled
+  expect grants.Site.sent.size == 1
 }
 
 type ServerError = u16 where 500 <= it <= 599
@@ -303,22 +294,19 @@ test "any Retry-After is passed on, whatever its status, its form and the catalo
   expect Catalog.probes(none) == :ok(:throttled(wait))
 }
 
-// A supplier with no parts. It throttles one query, and notes when each one arrives.
-type ThrottlingSite {
-  throttles_at: Int,
-  reply: web.SendResult,
-  // How long that reply takes, unless the reader is interrupted first.
-  delay: Duration = 0s,
-  queries: List<MonotonicTime> = [],
+test "a date with no Date header beside it is measured by our clock" {
+  until = time.format_http(Clock.now() + 90s)
+  grants.Site.replies = [retry_after(until)]
+  expect Catalog.probes(none) is :ok(:throttled(some(wait))) and 89s <= wait <= 90s
 }
 
-ThrottlingSite is grants.Site {
-  fn send(edit self, _service: Str, _path: Str, _request: web.Request) -> grants.Site.send {
-    @queries.push(Clock.monotonic())
-    if @queries.size != @throttles_at + 1 { return :ok(web.reply(200, no_parts)) }
-    _ = tasks.sleep(@delay)
-    :ok(@reply)
-  }
+test "a damaged 429 holds back the next reader, if its own has no more tries" {
+  damaged: web.SendResult = each(:truncated(429, :ended_early), :too_large(429, :body))
+  grants.Site.replies = [damaged, page_of(dome), page_of(holder)]
+  start = Clock.monotonic()
+  expect read_inventory(Limits { max_attempts: 1 }) fails :throttled
+  expect read_inventory() succeeds
+  expect 30s <= Clock.monotonic() - start < 31s
 }
 
 type ShortWait = Int where 0 <= it <= 30
@@ -330,7 +318,7 @@ test "no reader comes back before a 429's wait of up to 30 s, however much of it
 ) {
   throttles_at = each(0, 1)  // That's the query for probes, or the one for receptacles.
   reply: web.SendResult = each(
-    web.reply(429, "", [("retry-after", "{seconds}")]),
+    retry_after("{seconds}"),
     :truncated(429, truncation),
     :too_large(429, excess),
     :canceled(429),
@@ -346,8 +334,7 @@ test "no reader comes back before a 429's wait of up to 30 s, however much of it
 
 test "a 429 that reaches a canceled reader holds back the next one" {
   throttles_at = each(0, 1)
-  (reply, wait): (web.SendResult, Duration) =
-    each((web.reply(429, "", [("retry-after", "60")]), 1m), (:canceled(429), 30s))
+  (reply, wait): (web.SendResult, Duration) = each((retry_after("60"), 1m), (:canceled(429), 30s))
 
   with grants.Site = ThrottlingSite { throttles_at, reply, delay: 1h }, Catalog = HttpCatalog {} {
     deadline = Clock.monotonic() + 2s
@@ -355,28 +342,4 @@ test "a 429 that reaches a canceled reader holds back the next one" {
     expect read_inventory() succeeds
     expect grants.Site.queries[throttles_at + 1] >= deadline + wait
   }
-}
-
-test "a date with no Date header beside it is measured by our clock" {
-  until = time.format_http(Clock.now() + 90s)
-  grants.Site.replies = [web.reply(429, "", [("retry-after", until)])]
-  expect Catalog.probes(none) is :ok(:throttled(some(wait))) and 89s <= wait <= 90s
-}
-
-test "a Retry-After of days is waited out in full, if the caller allows it" {
-  grants.Site.replies = [
-    web.reply(429, "", [("retry-after", "259200")]),
-    page_of(dome),
-    page_of(holder),
-  ]
-  start = Clock.monotonic()
-  expect read_inventory(Limits { max_wait: 100h }) succeeds
-  expect 72h <= Clock.monotonic() - start < 72h + 1s
-}
-
-test "a Retry-After of years is a failure, and no further query is sent" {
-  grants.Site.replies = [web.reply(429, "", [("retry-after", "999999999999")])]
-  expect read_inventory() fails :throttled
-  expect read_inventory() fails :throttled
-  expect grants.Site.sent.size == 1
 }
