@@ -1,5 +1,5 @@
 // Plans a small board's fixture from the catalog at CATALOG_URL, and prints the plan. README.md
-// shows how to serve the sample catalog in this folder.
+// shows how to serve the demo catalog in this folder.
 
 import grants
 import probe_catalog { Catalog, HttpCatalog, Pace, Pad, Plan, Reason }
