@@ -203,9 +203,3 @@ proof fn fits_each_distance(receptacle: Receptacle, pads: [Pad], index: Size, ot
     prove square(nearest.pitch.units) <= squared_pitch(pads[index], pads[other])
   }
 }
-
-proof fn halves_fit(first: Int, second: Int, distance: Int) {
-  require square(first) <= distance, square(second) <= distance
-
-  claim square(first + second) <= 4 * distance
-}

@@ -84,10 +84,6 @@ pub fn Inventory.plan_by_nets(self, nets: [BoardNet], spare_percent: SparePercen
     every b in plan.chosen {
       a.id == b.id or not overlap(a.receptacle, a.pad, b.receptacle, b.pad)
     }
-  } by {
-    if a.id != b.id {
-      halves_fit(span(a.receptacle), span(b.receptacle), squared_pitch(a.pad, b.pad))
-    }
   }
 
   @add_spares(edit plan.bill, spare_percent)

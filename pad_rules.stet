@@ -59,5 +59,4 @@ proof fn sound_choices_are_apart(a: Choice, b: Choice, inventory: Inventory, pad
   if a.index == b.index { return }
   fits_each_distance(a.receptacle, pads, a.index, b.index)
   fits_each_distance(b.receptacle, pads, b.index, a.index)  // The same holds from the other side.
-  halves_fit(span(a.receptacle), span(b.receptacle), squared_pitch(a.pad, b.pad))
 }
